@@ -1,0 +1,114 @@
+// A sailing, and the CSV files that list them.
+import csv
+import time
+
+const minutes_per_day = 24 * 60
+
+// A time as a count of minutes from the start of 1970. Sailings are only ever compared by these, so
+// midnight is no different from any other minute.
+pub type Minute = Int
+
+// Where in a timetable something is written.
+pub data Place { file: Text, line: Int }
+
+pub fn Place.text(self) -> Text { "{@file}:{@line}" }
+
+pub data Sailing {
+  name: Text,
+  boat: Text,
+  from: Text,
+  to: Text,
+  departs: Minute,
+  arrives: Minute,
+  schedule: Text,  // the date and the times as they were written, for messages
+  place: Place,
+} where departs < arrives
+
+pub fn Sailing.text(self) -> Text {
+  "{@name} ({@from} to {@to}, {@schedule}, at {@place.text()})"
+}
+
+// A reading of a clock, some days after the date of a sailing.
+data ClockTime {
+  hour: Int where 0 <= it < 24,
+  minute: Int where 0 <= it < 60,
+  days_later: Int where 0 <= it <= 9,
+}
+
+// Reads a time such as 23:30, or 00:40+1 for one on the next day.
+fn parse_clock_time(text: Str) -> ClockTime? {
+  (clock, suffix) = text.cut('+')
+  days = suffix else "0"
+  if clock.size != 5 or clock[2] != ':' or days.size != 1 { return none }
+  hour = try clock.bytes[..2].parse_digits(10)
+  minute = try clock.bytes[3..].parse_digits(10)
+  days_later = try days.parse_digits(10)
+  if hour > 23 or minute > 59 or days_later > 9 { return none }
+  ClockTime { hour, minute, days_later }
+}
+
+fn ClockTime.on(self, day: time.DayNumber) -> Minute {
+  // The result falls on the day that's meant, at the time that the clock shows.
+  claim result.floor_div(1440) == day + @days_later
+  claim result.floor_mod(1440) == 60 * @hour + @minute
+
+  (day + @days_later) * minutes_per_day + @hour * 60 + @minute
+}
+
+data Row {
+  sailing: Text,
+  boat: Text,
+  date: Text,
+  from: Text,
+  departs: Text,
+  to: Text,
+  arrives: Text,
+}
+
+Row is csv.Csv
+
+data BadRow { reason: Text }
+
+fn Row.to_sailing(self, place: Place) -> Sailing {
+  if @sailing.is_blank() { fail BadRow { reason: "a sailing has no name" } }
+  if @boat.is_blank() or @from.is_blank() or @to.is_blank() {
+    fail @bad("needs a boat and two ports")
+  }
+
+  date = time.Date.parse(@date) else fail @bad("needs a date such as 2027-03-01, not \"{@date}\"")
+  leaves =
+    parse_clock_time(@departs) else fail @bad("needs a departure such as 23:30, not \"{@departs}\"")
+  lands = parse_clock_time(@arrives)
+    else fail @bad("needs an arrival such as 23:50 or 00:40+1, not \"{@arrives}\"")
+
+  // An earlier arrival isn't taken to mean the next day, or a slip would make a day-long crossing.
+  (departs, arrives) = (leaves.on(date.day_number()), lands.on(date.day_number()))
+  if arrives <= departs {
+    fail @bad("must arrive after it departs (write a time on the next day as 00:40+1)")
+  }
+
+  schedule = "{@date} {@departs}-{@arrives}"
+  Sailing { name: @sailing, boat: @boat, from: @from, to: @to, departs, arrives, schedule, place }
+}
+
+fn Row.bad(self, reason: Str) -> BadRow { BadRow { reason: "{@sailing} {reason}" } }
+
+// Returns the sailings in a file, and adds a line to `problems` for each row that can't be read.
+pub fn parse(file: Str, text: Str, edit problems: List<Text>) -> List<Sailing> {
+  var sailings = List<Sailing>()
+  each_record<Row>(file, text, (row, place) => {
+    sailings.push(row.to_sailing(place)) catch e { problems.push("{place.text()}: {e.reason}") }
+  }) catch e {
+    problems.push("{file}: {e}")
+  }
+
+  sailings
+}
+
+// Calls `f` with each row of a CSV file, whose first line names the columns.
+pub fn each_record<T: csv.Csv + Owned>(file: Str, text: Str, f: fn(T, Place)) {
+  var reader = csv.named_reader(text, ',')
+  while reader.next() {
+    f(reader.decode<T>(csv.RecordOptions { trim_cells: true }), Place { file, line: reader.line })
+  }
+}
