@@ -105,9 +105,23 @@ pub fn parse(file: Str, text: Str, edit problems: List<Text>) -> List<Sailing> {
   sailings
 }
 
+pub data MissingColumns { names: List<Text> }
+
+pub MissingColumns is Shown {
+  fn text(self) -> Text {
+    "its first line doesn't name these columns: {@names.join(", ")}"
+  }
+}
+
 // Calls `f` with each row of a CSV file, whose first line names the columns.
 pub fn each_record<T: csv.Csv + Owned>(file: Str, text: Str, f: fn(T, Place)) {
   var reader = csv.named_reader(text, ',')
+
+  // Decoding a row would notice this too, but a lone sailing with no header leaves no row to
+  // decode.
+  missing = csv.column_names<T>().filter(name => not reader.names.has(name))
+  if not missing.is_empty() { fail MissingColumns { names: missing } }
+
   while reader.next() {
     f(reader.decode<T>(csv.RecordOptions { trim_cells: true }), Place { file, line: reader.line })
   }
