@@ -1,0 +1,4 @@
+boat,starts_at
+Kittiwake,Oban
+Puffin,Craignure
+Storm Petrel,Oban
