@@ -1,0 +1,37 @@
+// The names of generations, and which of them are still needed.
+//
+// A generation's name says which one was live when it was published, as in 000007-after-000004. So
+// the history is in the names and the link, and there's no record that a crash could leave behind.
+
+pub type Number = Int where it >= 1
+
+pub data Generation { number: Number, previous: Number? }
+
+pub fn Generation.name(self) -> Text {
+  own = @number.zero_pad(6)
+  if @previous is some(previous) { "{own}-after-{previous.zero_pad(6)}" } else { own }
+}
+
+// Returns none for any name that this program wouldn't have made.
+pub fn parse(name: Str) -> Generation? {
+  (own, rest) = name.cut_text("-after-")
+  var generation = Generation { number: try parse_number(own), previous: none }
+  if rest is some(digits) { generation.previous = try parse_number(digits) }
+  if generation.name() == name { generation } else { none }
+}
+
+fn parse_number(digits: Str) -> Number? { Number.of(try digits.to_int()) }
+
+// What a store has in it. `all` may include some that were withdrawn by a rollback, or that never
+// went live because their publisher was killed.
+pub data History { live: Generation?, all: List<Generation> }
+
+// Returns the generation for the next timetable.
+pub fn History.next(self) -> Generation {
+  claim every other in @all { other.number < result.number }
+  claim result.previous == @live?.number
+
+  var highest: Int = @live?.number else 0
+  for other in @all { highest = max(highest, other.number) }
+  Generation { number: highest + 1, previous: @live?.number }
+}
