@@ -22,6 +22,29 @@ fn read_text(folder: io.Folder, name: Str) -> Text {
   folder.read(name).into_text() else fail Rejected { problems: ["{name} isn't UTF-8 text"] }
 }
 
+// Copies all that's below `from` into the empty folder `to`, as read-only files, and syncs nothing.
+// A copy of a folder that's still being written could be part of one timetable and part of another.
+pub fn copy_all(from: io.Folder, to: io.Folder) {
+  before = contents(from)
+  for entry in before {
+    if entry.stat.kind is :folder {
+      to.make_folders(entry.name, durable: false)
+    } else {
+      original = from.open(entry.name)
+      to.save_with(
+        entry.name,
+        mode: 0o444,
+        durable: false,
+        add => original.read_with(chunk => add(chunk)),
+      )
+    }
+  }
+
+  if contents(from) != before {
+    fail Rejected { problems: ["{from.name} changed while it was being copied"] }
+  }
+}
+
 // Lists all that's below a folder. A link is refused, as what it leads to could change under a
 // reader.
 fn contents(folder: io.Folder) -> List<io.Entry> {

@@ -3,11 +3,14 @@ import cli
 import io
 import printf
 import ./folders
+import ./store { Refused, Store, Unconfirmed }
 import ./timetable { Rejected }
 
 // Publishes ferry timetables while other programs are reading them.
 type Command =
-  | check(folder: cli.File)  // judge a timetable without publishing it
+  | check(folder: cli.File)                     // judge a timetable without publishing it
+  | publish(store: cli.File, folder: cli.File)  // check a timetable, and make it the live one
+  | status(store: cli.File)                     // list the generations
 
 Command is cli.Cli
 
@@ -23,6 +26,15 @@ fn main() -> u8 {
         complain("the timetable was turned away")
         exit_refused
       }
+      Refused(refused) => {
+        complain(refused.reason)
+        exit_refused
+      }
+      Unconfirmed(swap) => {
+        complain(swap.cause.unquoted())
+        complain("{swap.generation.name()} may be live, but isn't known to be on the disk")
+        exit_trouble
+      }
       io.Error(failure) => {
         complain(failure.unquoted())
         exit_trouble
@@ -34,6 +46,8 @@ fn main() -> u8 {
 fn run(command: Command) -> u8 {
   match command {
     :check(folder) => check(folder.path())
+    :publish(top, folder) => publish(top.path(), folder.path())
+    :status(top) => status(top.path())
   }
 
   0
@@ -42,6 +56,23 @@ fn run(command: Command) -> u8 {
 fn check(folder: Path) {
   checked = folders.check(io.Folder.open_to_read(folder))
   say("the timetable is sound: {checked.summary()}")
+}
+
+fn publish(top: Path, folder: Path) {
+  drop = io.Folder.open_to_read(folder)
+  if io.is_within("{top}/generations", folder) {
+    fail Refused { reason: "the store can't be inside the folder that's published" }
+  }
+
+  (generation, checked) = Store.create(top).publish(drop)
+  say("published {generation.name()}: {checked.summary()}")
+}
+
+fn status(top: Path) {
+  history = Store.open_to_read(top).history()
+  for generation in history.all {
+    say("{generation.name()}{if generation == history.live { " live" } else { "" }}")
+  }
 }
 
 // Other people choose the names in these lines, and mustn't be able to forge a line with one.

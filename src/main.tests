@@ -1,6 +1,10 @@
 // These tests run the real main on a simulated machine.
 import file_details
-import server/scenarios { CommandResult, main_host, remove_file, run_command, write_file }
+import io
+import sim
+import server/scenarios {
+  CommandResult, main_host, power_loss, read_file, remove_file, run_command, write_file,
+}
 
 const header = "sailing,boat,date,from,departs,to,arrives\n"
 
@@ -64,5 +68,63 @@ test "a name can't forge a line of output" with scenarios {
   with_drops(() => {
     write_file("a/fleet.csv", "boat,starts_at\n\"x\ny\",Aith\n\"x\ny\",Aith\n")
     expect run_command("check a") == rejection("fleet.csv:4: x\u{fffd}y is listed twice")
+  })
+}
+
+fn publish_each(names: [Str]) {
+  for name in names { expect run_command("publish store {name}").exit_code == 0 }
+}
+
+fn names_in(folder: Path) -> List<Text> { main_host().run_function(() => io.list_names(folder)) }
+
+fn timetable_in(folder: Path) -> Text {
+  main_host().run_function(() => {
+    files: List<Path> = [
+      "{folder}/fleet.csv",
+      "{folder}/sailings/out.csv",
+      "{folder}/sailings/back.csv",
+    ]
+    files.map(file => io.read_text(file)).join("")
+  })
+}
+
+// Whether the link leads to the whole of this timetable.
+fn is_live(drop: Path) -> Bool { timetable_in("store/current") == timetable_in(drop) }
+
+test "publish makes a copy live, and leaves the last generation as it was" with scenarios {
+  with_drops(() => {
+    write_file("a/notices/fog.txt", "Expect delays.")
+    expect run_command("publish store a")
+      == CommandResult { stdout: "published 000001: 2 sailings, 1 boat\n" }
+    expect is_live("a")
+
+    publish_each(["b"])
+    expect is_live("b")
+    expect timetable_in("store/generations/000001") == timetable_in("a")
+    expect read_file("store/generations/000001/notices/fog.txt") == "Expect delays."
+    expect run_command("status store").stdout == "000001\n000002-after-000001 live\n"
+  })
+}
+
+test "a timetable that's turned away leaves no trace" with scenarios {
+  with_drops(() => {
+    publish_each(["a"])
+    expect run_command("publish store bad") == rejection(clash)
+    expect is_live("a")
+    expect names_in("store/generations") == ["000001"]
+  })
+}
+
+test "publish replaces no link or file but its own, and doesn't copy itself" with scenarios {
+  with_drops(() => {
+    write_file("other/current", "mine")
+    expect run_command("publish other a") == CommandResult {
+      exit_code: 1,
+      stderr: "ferry: other/current isn't a link to a generation\n",
+    }
+
+    expect read_file("other/current") == "mine"
+    expect run_command("publish a/store a").stderr
+      == "ferry: the store can't be inside the folder that's published\n"
   })
 }

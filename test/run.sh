@@ -19,3 +19,13 @@ expect_text err 'Storm Petrel is in two places at once: B1'
 cp -R drop piped
 mkfifo piped/sailings/pipe.csv
 expect_exit 1 "$PROGRAM" check piped
+
+expect_exit 0 "$PROGRAM" publish store drop
+[ "$(readlink store/current)" = generations/000001 ] || fail "the link is wrong"
+diff -r drop store/current
+expect_exit 1 "$PROGRAM" publish store bad
+diff -r drop store/current
+
+# A generation can be published again, from inside the store.
+expect_exit 0 "$PROGRAM" publish store store/current
+diff -r drop store/current

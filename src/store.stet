@@ -1,0 +1,104 @@
+// The folder that timetables are published in:
+//
+//     current                  a link to the live generation
+//     generations/NAME/        one whole timetable, which never changes while it has that name
+//     generations/.incoming/   one that's being copied and checked
+//
+// Whoever changes a store holds an exclusive lock on its top folder. Readers never wait for that.
+import file_details
+import io
+import system
+import ./folders
+import ./generations { Generation, History }
+import ./timetable { Timetable }
+
+const link = "current"
+const new_link = ".current.new"
+const shelf = "generations"
+const incoming = "generations/.incoming"
+
+// The failure for a request that can't be met with the store as it is.
+pub data Refused { reason: Text }
+
+// The failure of a swap that readers may have seen, and that a power cut may still undo.
+pub data Unconfirmed { generation: Generation, cause: io.Error }
+
+// A store that nobody else can change for as long as this value lives.
+pub type Store { top: io.Folder, turn: io.Lock }
+
+// Opens a store, or makes a new one, and waits for any other writer to finish.
+pub fn Store.create(path: Path) -> Store {
+  top = io.Folder.open_or_create(path)
+  turn = top.lock()
+  top.make_folders(shelf)
+  Store { top, turn }
+}
+
+// Opens a store only to look at it, at a time when nobody is changing it.
+pub fn Store.open_to_read(path: Path) -> Store {
+  top = io.Folder.open_to_read(path)
+  turn = top.lock(shared: true)
+  Store { top, turn }
+}
+
+pub fn Store.history(self) -> History {
+  all = @top.list_names(shelf).filter_map(name => generations.parse(name))
+  History { live: live_in(@top), all: all.sorted_by(generation => generation.number) }
+}
+
+fn folder_of(generation: Generation) -> Text { "{shelf}/{generation.name()}" }
+
+// Returns none if nothing has been published yet.
+fn live_in(top: io.Folder) -> Generation? {
+  target = file_details.link_target_in(top, link) catch e {
+    if e.reason is :missing { return none }
+    if e.reason is :invalid { fail foreign_link(top) }
+    fail e
+  }
+
+  name = target.utf8()?.strip_prefix("{shelf}/") else fail foreign_link(top)
+  generations.parse(name) else fail foreign_link(top)
+}
+
+fn foreign_link(top: io.Folder) -> Refused {
+  Refused { reason: "{top.name_of(link)} isn't a link to a generation" }
+}
+
+// Makes a copy of `drop` the live timetable.
+pub fn Store.publish(self, drop: io.Folder) -> (Generation, Timetable) {
+  generation = @history().next()
+  @discard(incoming)
+  checked = @stage(drop) catch e {
+    // The first failure is the one to report. If this fails too, the next publish tries again.
+    @discard(incoming) catch _ {}
+    fail e
+  }
+
+  @top.rename_new(incoming, folder_of(generation))
+  @make_live(generation)
+  (generation, checked)
+}
+
+// It's the copy that's checked, since the scheduler can still change the original.
+fn Store.stage(self, drop: io.Folder) -> Timetable {
+  @top.make_folders(incoming, durable: false)
+  staged = @top.subfolder(incoming)
+  folders.copy_all(drop, staged)
+  checked = folders.check(staged)
+  staged.sync_tree()
+  checked
+}
+
+fn Store.make_live(self, generation: Generation) {
+  @top.remove(new_link, durable: false)
+  file_details.make_symlink_below(@top, new_link, folder_of(generation))
+  @top.rename(new_link, link) catch cause { fail Unconfirmed { generation, cause } }
+}
+
+// Removes a working folder. A killed run may have renamed it without syncing, and a power cut must
+// not bring it back under its other name with files missing.
+fn Store.discard(self, working_folder: Str) {
+  if not @top.exists(working_folder) { return }
+  @top.sync(shelf)
+  @top.remove_tree(working_folder)
+}
