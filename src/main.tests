@@ -3,7 +3,8 @@ import file_details
 import io
 import sim
 import server/scenarios {
-  CommandResult, main_host, power_loss, read_file, remove_file, run_command, write_file,
+  CommandResult, check_concurrent, main_host, power_loss, read_file, remove_file, run_command,
+  write_file,
 }
 
 const header = "sailing,boat,date,from,departs,to,arrives\n"
@@ -126,5 +127,93 @@ test "publish replaces no link or file but its own, and doesn't copy itself" wit
     expect read_file("other/current") == "mine"
     expect run_command("publish a/store a").stderr
       == "ferry: the store can't be inside the folder that's published\n"
+  })
+}
+
+test "whatever interrupts a publish, a whole timetable is live" with scenarios {
+  with_drops(() => {
+    publish_each(["a"])
+    outcome = simulate(() => run_command("publish store b"))
+    expect is_live("a") or is_live("b")
+    if outcome.stderr.contains("ferry: ") and not outcome.stderr.contains("may be live") {
+      expect is_live("a")
+    }
+
+    power_loss()
+    expect is_live("b") or (outcome.exit_code != 0 and is_live("a"))
+
+    // The next publish needs no repair first, and takes up nothing that the last one left.
+    publish_each(["c"])
+    power_loss()
+    expect is_live("c")
+    expect names_in("store") == ["current", "generations"]
+    expect not names_in("store/generations").has(".incoming")
+  })
+}
+
+test "whatever interrupts the first publish, nothing is live or all of it is" with scenarios {
+  with_drops(() => {
+    outcome = simulate(() => run_command("publish store a"))
+    power_loss()
+    has_link = main_host().run_function(() => io.exists("store/current"))
+    expect if has_link { is_live("a") } else { outcome.exit_code != 0 }
+    publish_each(["b"])
+    expect is_live("b")
+  })
+}
+
+test "a bad timetable never goes live, whatever fails" with scenarios {
+  with_drops(() => {
+    publish_each(["a"])
+    expect simulate(() => run_command("publish store bad")).exit_code != 0
+    expect is_live("a")
+  })
+}
+
+const most_operations = 220
+
+// Runs a command, and pauses it before one of its file operations to do something else. A test
+// that calls this is run for each operation in turn.
+fn interrupt(arguments: Str, meanwhile: concurrent fn()) -> CommandResult {
+  operation = each(1..=most_operations)
+  (outcome, pause) =
+    sim.pause_at_file_operation(operation, 1m, () => run_command(arguments), _ => meanwhile())
+  if operation == most_operations { expect pause is none }  // So no operation was left out.
+  outcome
+}
+
+test "a drop that's rewritten during a publish never goes live as a mixture" with scenarios {
+  with_drops(() => {
+    publish_each(["a"])
+    rewrite =
+      ["out", "back"].map(name => read_file("b/sailings/{name}.csv") else panic("it exists"))
+    before = timetable_in("b")
+    outcome = interrupt("publish store b", () => {
+      write_file("b/sailings/out.csv", rewrite[0].replace("N1", "Night"))
+      write_file("b/sailings/back.csv", rewrite[1].replace("M1", "Morning"))
+    })
+
+    if outcome.exit_code == 0 {
+      expect is_live("b") or timetable_in("store/current") == before
+    } else {
+      expect outcome == rejection("b changed while it was being copied")
+      expect is_live("a")
+    }
+  })
+}
+
+table Concurrent | arguments: Str {
+  publish_d      | "publish store d"
+  publish_bad    | "publish store bad"
+  status         | "status store"
+}
+
+test "two commands at once act as if one ran after the other" (
+  first: Concurrent,
+  second: Concurrent,
+) with scenarios {
+  with_drops(() => {
+    publish_each(["a"])
+    check_concurrent(first.arguments, second.arguments)
   })
 }
