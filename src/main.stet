@@ -2,7 +2,10 @@
 import cli
 import io
 import printf
+import sockets
+import unix
 import ./folders
+import ./reader
 import ./store { Refused, Store, Unconfirmed }
 import ./timetable { Rejected }
 
@@ -10,12 +13,15 @@ import ./timetable { Rejected }
 type Command =
   | check(folder: cli.File)                     // judge a timetable without publishing it
   | publish(store: cli.File, folder: cli.File)  // check a timetable, and make it the live one
-  | status(store: cli.File)                     // list the generations
+  // run a command on the live timetable
+  | read(store: cli.File, command: cli.Rest)
+  | status(store: cli.File)  // list the generations
 
 Command is cli.Cli
 
 const exit_refused: u8 = 1
 const exit_trouble: u8 = 2
+const exit_not_started: u8 = 125
 
 fn main() -> u8 {
   command = cli.read<Command>("ferry") catch e { return cli.report(e) }
@@ -47,6 +53,7 @@ fn run(command: Command) -> u8 {
   match command {
     :check(folder) => check(folder.path())
     :publish(top, folder) => publish(top.path(), folder.path())
+    :read(top, words) => return read(top.path(), words.texts())
     :status(top) => status(top.path())
   }
 
@@ -66,6 +73,38 @@ fn publish(top: Path, folder: Path) {
 
   (generation, checked) = Store.create(top).publish(drop)
   say("published {generation.name()}: {checked.summary()}")
+}
+
+// Returns the command's own exit code. Those for a command that didn't start are env(1)'s.
+fn read(top: Path, words: [Text]) -> u8 {
+  command = if words.first() == "--" { words[1..] } else { words }
+  program = command.first() else {
+    complain("read needs a command to run")
+    return exit_not_started
+  }
+
+  pin = store.pin(top) catch e {
+    complain(match e {
+      Refused(refused) => refused.reason
+      io.Error(failure) => failure.unquoted()
+    })
+
+    return exit_not_started
+  }
+
+  ending = reader.run(pin, program, command[1..]) catch e {
+    complain("can't run {program}: {e.reason}")
+    return if e.reason is :missing { 127 } else { 126 }
+  }
+
+  match ending {
+    :exited(code) => code
+    :killed(signal) => {
+      // A shell only gives up its script or its loop if it sees that Ctrl-C killed this process.
+      if Int(signal) == unix.SignalKind.int.number { Signals.exit_with_signal(:int) }
+      128 + signal
+    }
+  }
 }
 
 fn status(top: Path) {

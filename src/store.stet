@@ -102,3 +102,38 @@ fn Store.discard(self, working_folder: Str) {
   @top.sync(shelf)
   @top.remove_tree(working_folder)
 }
+
+// A generation that stays at `path`, whole, for as long as this value or a copy of its lock lives.
+pub type Pin { pub readonly path: Text, pub readonly lock: io.Lock }
+
+// Pins the live generation. It needs no right to write in the store.
+pub fn pin(path: Path) -> Pin {
+  top = io.Folder.open_to_read(path)
+  real_top = io.real_path(path)
+  loop {
+    generation = live_in(top) else fail nothing_published(top)
+    if try_to_hold(top, generation) is some(lock) {
+      return Pin { path: "{real_top}/{folder_of(generation)}", lock }
+    }
+  }
+}
+
+// The generation was live a moment ago, but may have been replaced and cleaned up at any point
+// since. Returns none if the link has to be read again.
+fn try_to_hold(top: io.Folder, generation: Generation) -> io.Lock? {
+  folder = top.subfolder(folder_of(generation)) catch e {
+    if e.reason is :missing and live_in(top) != generation { return none }
+    fail e
+  }
+
+  // The wait is short, so that a cleanup that has stalled can't hold up a reader.
+  lock = folder.lock(wait: 50ms, shared: true) catch io.Error { reason: :busy, .. } { return none }
+
+  // Cleanup takes the name away before it deletes anything, and can't now that the lock is held.
+  named = try top.stat(folder_of(generation))
+  if named.is_same_file(folder.stat() else panic("an open folder exists")) { lock } else { none }
+}
+
+fn nothing_published(top: io.Folder) -> Refused {
+  Refused { reason: "nothing has been published in {top.name}" }
+}

@@ -18,3 +18,15 @@ expect_exit() {
 expect_text() {
   grep -qF -- "$2" "$1" || fail "expected '$2' in $1, but got: $(cat "$1")"
 }
+
+# Waits for up to 20 seconds until a command succeeds.
+eventually() {
+  tries=0
+  until "$@"; do
+    tries=$((tries + 1))
+    [ "$tries" -lt 400 ] || fail "never succeeded: $*"
+    sleep 0.05
+  done
+}
+
+is_free() { flock --nonblock "$1" true; }
