@@ -35,3 +35,11 @@ pub fn History.next(self) -> Generation {
   for other in @all { highest = max(highest, other.number) }
   Generation { number: highest + 1, previous: @live?.number }
 }
+
+// Returns the generation that was live when this one was published, if it's still there.
+pub fn History.before(self, generation: Generation) -> Generation? {
+  claim (result is not none) == @all.any(other => generation.previous == other.number)
+  claim if result is some(found) { @all.has(found) and generation.previous == found.number }
+
+  @all.first_where(other => generation.previous == other.number)
+}

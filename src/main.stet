@@ -15,7 +15,8 @@ type Command =
   | publish(store: cli.File, folder: cli.File)  // check a timetable, and make it the live one
   // run a command on the live timetable
   | read(store: cli.File, command: cli.Rest)
-  | status(store: cli.File)  // list the generations
+  | rollback(store: cli.File)  // go back to the timetable that the live one replaced
+  | status(store: cli.File)    // list the generations
 
 Command is cli.Cli
 
@@ -54,6 +55,7 @@ fn run(command: Command) -> u8 {
     :check(folder) => check(folder.path())
     :publish(top, folder) => publish(top.path(), folder.path())
     :read(top, words) => return read(top.path(), words.texts())
+    :rollback(top) => roll_back(top.path())
     :status(top) => status(top.path())
   }
 
@@ -105,6 +107,11 @@ fn read(top: Path, words: [Text]) -> u8 {
       128 + signal
     }
   }
+}
+
+fn roll_back(top: Path) {
+  generation = Store.open_to_edit(top).roll_back()
+  say("rolled back to {generation.name()}")
 }
 
 fn status(top: Path) {

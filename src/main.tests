@@ -202,9 +202,61 @@ test "a drop that's rewritten during a publish never goes live as a mixture" wit
   })
 }
 
+fn refusal(reason: Str) -> CommandResult {
+  CommandResult { exit_code: 1, stderr: "ferry: {reason}\n" }
+}
+
+test "rollback steps back, past any timetable that was withdrawn" with scenarios {
+  with_drops(() => {
+    publish_each(["a", "b"])
+    expect run_command("rollback store") == CommandResult { stdout: "rolled back to 000001\n" }
+    expect is_live("a")
+
+    publish_each(["c", "d"])
+    for expected in ["c", "a"] {
+      expect run_command("rollback store").exit_code == 0
+      expect is_live("./{expected}")
+    }
+
+    expect run_command("rollback store") == refusal("there is nothing to go back to from 000001")
+    expect is_live("a")
+  })
+}
+
+test "rollback refuses a generation that has been damaged" with scenarios {
+  with_drops(() => {
+    publish_each(["a", "b"])
+    remove_file("store/generations/000001/fleet.csv")
+    expect run_command("rollback store") == rejection("there is no fleet.csv")
+    expect is_live("b")
+  })
+}
+
+test "rollback never goes to a timetable whose publisher didn't get it live" with scenarios {
+  with_drops(() => {
+    publish_each(["a"])
+    _ = simulate(() => run_command("publish store b"))
+    was_live = timetable_in("store/current")
+    publish_each(["c"])
+    expect run_command("rollback store").exit_code == 0
+    expect timetable_in("store/current") == was_live
+  })
+}
+
+test "whatever interrupts a rollback, a whole timetable is live" with scenarios {
+  with_drops(() => {
+    publish_each(["a", "b"])
+    outcome = simulate(() => run_command("rollback store"))
+    power_loss()
+    expect is_live("a") or (outcome.exit_code != 0 and is_live("b"))
+  })
+}
+
 table Concurrent | arguments: Str {
   publish_d      | "publish store d"
   publish_bad    | "publish store bad"
+  publish_e      | "publish store e"
+  rollback       | "rollback store"
   status         | "status store"
 }
 
@@ -213,7 +265,7 @@ test "two commands at once act as if one ran after the other" (
   second: Concurrent,
 ) with scenarios {
   with_drops(() => {
-    publish_each(["a"])
+    publish_each(["a", "b"])
     check_concurrent(first.arguments, second.arguments)
   })
 }

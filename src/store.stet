@@ -34,6 +34,13 @@ pub fn Store.create(path: Path) -> Store {
   Store { top, turn }
 }
 
+// Opens a store that exists, and waits for any other writer to finish.
+pub fn Store.open_to_edit(path: Path) -> Store {
+  top = io.Folder.open_to_edit(path)
+  turn = top.lock()
+  Store { top, turn }
+}
+
 // Opens a store only to look at it, at a time when nobody is changing it.
 pub fn Store.open_to_read(path: Path) -> Store {
   top = io.Folder.open_to_read(path)
@@ -87,6 +94,19 @@ fn Store.stage(self, drop: io.Folder) -> Timetable {
   checked = folders.check(staged)
   staged.sync_tree()
   checked
+}
+
+// Goes back to the generation that the live one replaced, and returns it.
+pub fn Store.roll_back(self) -> Generation {
+  history = @history()
+  live = history.live else fail nothing_published(@top)
+  earlier = history.before(live)
+    else fail Refused { reason: "there is nothing to go back to from {live.name()}" }
+
+  // It passed once, but somebody may have meddled with it since.
+  _ = folders.check(@top.subfolder(folder_of(earlier)))
+  @make_live(earlier)
+  earlier
 }
 
 fn Store.make_live(self, generation: Generation) {

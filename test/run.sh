@@ -29,3 +29,7 @@ diff -r drop store/current
 # A generation can be published again, from inside the store.
 expect_exit 0 "$PROGRAM" publish store store/current
 diff -r drop store/current
+
+expect_exit 0 "$PROGRAM" rollback store
+[ "$(readlink store/current)" = generations/000001 ] || fail "the rollback didn't move the link"
+expect_exit 1 "$PROGRAM" rollback store
