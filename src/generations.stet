@@ -43,3 +43,42 @@ pub fn History.before(self, generation: Generation) -> Generation? {
 
   @all.first_where(other => generation.previous == other.number)
 }
+
+// How many rollbacks in a row are still possible after a cleanup.
+const spare_count = 2
+
+pub type Role =
+  | live
+  | spare  // one of the next few that rollbacks would go to
+  // It was withdrawn or never went live, but has the highest number. Keeping it until the next
+  // publish means that no number, and so no path, is ever given to two timetables.
+  | newest
+  | old  // cleanup may remove it
+
+pub fn History.role(self, generation: Generation) -> Role {
+  claim (result is :live) == (generation == @live)
+
+  // Cleanup leaves the timetables that the next two rollbacks need.
+  claim if @live is some(live) and @before(live) is some(first) {
+    if generation == first or generation == @before(first) { result is :live | :spare }
+  }
+
+  // Cleanup never frees a number for `next` to use again.
+  claim if result is :old {
+    any other in @all { other.number > generation.number }
+  }
+
+  if generation == @live { return :live }
+  if @spares().has(generation) { return :spare }
+  if @all.any(other => other.number > generation.number) { :old } else { :newest }
+}
+
+fn History.spares(self) -> List<Generation> {
+  var spares = List<Generation>(), latest = @live else return []
+  for _ in 0..spare_count {
+    latest = @before(latest) else break
+    spares.push(latest)
+  }
+
+  spares
+}

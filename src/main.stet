@@ -116,9 +116,7 @@ fn roll_back(top: Path) {
 
 fn status(top: Path) {
   history = Store.open_to_read(top).history()
-  for generation in history.all {
-    say("{generation.name()}{if generation == history.live { " live" } else { "" }}")
-  }
+  for generation in history.all { say("{generation.name()} {history.role(generation).name}") }
 }
 
 // Other people choose the names in these lines, and mustn't be able to forge a line with one.

@@ -103,7 +103,7 @@ test "publish makes a copy live, and leaves the last generation as it was" with 
     expect is_live("b")
     expect timetable_in("store/generations/000001") == timetable_in("a")
     expect read_file("store/generations/000001/notices/fog.txt") == "Expect delays."
-    expect run_command("status store").stdout == "000001\n000002-after-000001 live\n"
+    expect run_command("status store").stdout == "000001 spare\n000002-after-000001 live\n"
   })
 }
 
