@@ -16,6 +16,7 @@ type Command =
   // run a command on the live timetable
   | read(store: cli.File, command: cli.Rest)
   | rollback(store: cli.File)  // go back to the timetable that the live one replaced
+  | cleanup(store: cli.File)   // remove the old generations that nobody is reading
   | status(store: cli.File)    // list the generations
 
 Command is cli.Cli
@@ -56,6 +57,7 @@ fn run(command: Command) -> u8 {
     :publish(top, folder) => publish(top.path(), folder.path())
     :read(top, words) => return read(top.path(), words.texts())
     :rollback(top) => roll_back(top.path())
+    :cleanup(top) => return clean_up(top.path())
     :status(top) => status(top.path())
   }
 
@@ -112,6 +114,19 @@ fn read(top: Path, words: [Text]) -> u8 {
 fn roll_back(top: Path) {
   generation = Store.open_to_edit(top).roll_back()
   say("rolled back to {generation.name()}")
+}
+
+fn clean_up(top: Path) -> u8 {
+  outcomes = Store.open_to_edit(top).clean_up()
+  for (name, outcome) in outcomes {
+    match outcome {
+      :removed => say("removed {name}")
+      :held => say("kept {name}")
+      :failed(e) => complain("can't remove {name}: {e.unquoted()}")
+    }
+  }
+
+  if outcomes.any(((_, outcome)) => outcome is :failed(_)) { exit_trouble } else { 0 }
 }
 
 fn status(top: Path) {

@@ -1,10 +1,11 @@
 // These tests run the real main on a simulated machine.
+import exec { Script }
 import file_details
 import io
 import sim
 import server/scenarios {
   CommandResult, check_concurrent, main_host, power_loss, read_file, remove_file, run_command,
-  write_file,
+  start_command, wait, write_file,
 }
 
 const header = "sailing,boat,date,from,departs,to,arrives\n"
@@ -252,11 +253,85 @@ test "whatever interrupts a rollback, a whole timetable is live" with scenarios 
   })
 }
 
+test "cleanup keeps the live timetable, two spares and what isn't its own" with scenarios {
+  with_drops(() => {
+    publish_each(["a", "b", "c", "d", "e"])
+    write_file("store/generations/backup/fleet.csv", "mine")
+    expect run_command("cleanup store")
+      == CommandResult { stdout: "removed 000001\nremoved 000002-after-000001\n" }
+    expect run_command("cleanup store") == CommandResult {}
+    expect read_file("store/generations/backup/fleet.csv") == "mine"
+
+    for _ in 0..2 { expect run_command("rollback store").exit_code == 0 }
+    expect is_live("c")
+    expect run_command("rollback store").exit_code == 1
+    expect run_command("cleanup store").stdout == "removed 000004-after-000003\n"
+    expect run_command("status store").stdout
+      == "000003-after-000002 live\n000005-after-000004 newest\n"
+  })
+}
+
+test "cleanup removes nothing if the link has gone" with scenarios {
+  with_drops(() => {
+    publish_each(["a", "b"])
+    main_host().run_function(() => io.remove("store/current"))
+    expect run_command("cleanup store") == refusal("nothing has been published in store")
+    expect names_in("store/generations").size == 2
+  })
+}
+
+test "cleanup leaves a generation until its last reader has finished" with scenarios {
+  with_drops(() => {
+    Exec.register("sign", Script { steps: [:sleep(1h)] })
+    Exec.register("printer", Script { steps: [:sleep(2h)] })
+    publish_each(["a"])
+    readers = [start_command("read store sign"), start_command("read store printer")]
+    wait(1s)
+    publish_each(["b", "c", "d"])
+    for running in readers {
+      expect run_command("cleanup store").stdout.starts_with("kept 000001")
+      expect timetable_in("store/generations/000001") == timetable_in("a")
+      expect running.wait_for_exit(2h) == 0
+    }
+
+    expect run_command("cleanup store").stdout == "removed 000001\n"
+  })
+}
+
+test "whatever interrupts a cleanup, each generation is whole or gone" with scenarios {
+  with_drops(() => {
+    publish_each(["a", "b", "c", "d"])
+    _ = simulate(() => run_command("cleanup store"))
+    if each(false, true) { expect run_command("cleanup store").exit_code == 0 }
+    power_loss()
+    if names_in("store/generations").has("000001") {
+      expect timetable_in("store/generations/000001") == timetable_in("a")
+    }
+
+    expect is_live("d")
+    expect run_command("cleanup store").exit_code == 0
+    expect names_in("store/generations")
+      == ["000002-after-000001", "000003-after-000002", "000004-after-000003"]
+  })
+}
+
+test "a power cut can't bring back a link to what cleanup has removed" with scenarios {
+  with_drops(() => {
+    publish_each(["a", "b", "c"])
+    expect run_command("rollback store").exit_code == 0
+    _ = simulate(() => run_command("rollback store"))
+    expect run_command("cleanup store").exit_code == 0
+    power_loss()
+    expect is_live("a") or is_live("b")
+  })
+}
+
 table Concurrent | arguments: Str {
   publish_d      | "publish store d"
   publish_bad    | "publish store bad"
   publish_e      | "publish store e"
   rollback       | "rollback store"
+  cleanup        | "cleanup store"
   status         | "status store"
 }
 
@@ -264,8 +339,9 @@ test "two commands at once act as if one ran after the other" (
   first: Concurrent,
   second: Concurrent,
 ) with scenarios {
+  set_time_limit(120s)
   with_drops(() => {
-    publish_each(["a", "b"])
+    publish_each(["a", "b", "c", "d"])
     check_concurrent(first.arguments, second.arguments)
   })
 }

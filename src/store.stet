@@ -3,6 +3,7 @@
 //     current                  a link to the live generation
 //     generations/NAME/        one whole timetable, which never changes while it has that name
 //     generations/.incoming/   one that's being copied and checked
+//     generations/.old-NAME/   one that's being deleted
 //
 // Whoever changes a store holds an exclusive lock on its top folder. Readers never wait for that.
 import file_details
@@ -16,6 +17,7 @@ const link = "current"
 const new_link = ".current.new"
 const shelf = "generations"
 const incoming = "generations/.incoming"
+const retired_prefix = ".old-"
 
 // The failure for a request that can't be met with the store as it is.
 pub data Refused { reason: Text }
@@ -113,6 +115,54 @@ fn Store.make_live(self, generation: Generation) {
   @top.remove(new_link, durable: false)
   file_details.make_symlink_below(@top, new_link, folder_of(generation))
   @top.rename(new_link, link) catch cause { fail Unconfirmed { generation, cause } }
+}
+
+pub type Outcome = removed | held | failed(io.Error)
+
+// Removes the old generations that nobody holds, and whatever killed runs have left. Returns what
+// came of each, by its name. One that can't be removed doesn't keep the rest from being tried.
+pub fn Store.clean_up(self) -> List<(Text, Outcome)> {
+  history = @history()
+  if history.live is none { fail nothing_published(@top) }
+
+  // A killed run may have swapped the link without syncing it. A power cut must not swap it back to
+  // a generation that's about to be removed.
+  @top.sync()
+
+  var outcomes = List<(Text, Outcome)>()
+  for name in @top.list_names(shelf) {
+    path = "{shelf}/{name}"
+    outcome: Outcome = {
+      if path == incoming or name.starts_with(retired_prefix) {
+        @discard(path)
+        :removed
+      } else if generations.parse(name) is some(generation) and history.role(generation) is :old {
+        @remove_unless_held(generation)
+      } else {
+        continue
+      }
+    } catch e {
+      :failed(e)
+    }
+
+    outcomes.push((name, outcome))
+  }
+
+  outcomes
+}
+
+fn Store.remove_unless_held(self, generation: Generation) -> Outcome {
+  _lock = @top.subfolder(folder_of(generation))
+      .lock(wait: 0s) catch io.Error { reason: :busy, .. } {
+    return :held
+  }
+
+  // It loses its name in one step. So a crash can't leave part of a timetable under that name, and
+  // a reader that gets the lock next can tell that it came too late.
+  retired = "{shelf}/{retired_prefix}{generation.name()}"
+  @top.rename_new(folder_of(generation), retired)
+  @top.remove_tree(retired)
+  :removed
 }
 
 // Removes a working folder. A killed run may have renamed it without syncing, and a power cut must
