@@ -5,6 +5,7 @@ import printf
 import sockets
 import unix
 import ./folders
+import ./holders { Holder }
 import ./reader
 import ./store { Refused, Store, Unconfirmed }
 import ./timetable { Rejected }
@@ -17,7 +18,7 @@ type Command =
   | read(store: cli.File, command: cli.Rest)
   | rollback(store: cli.File)  // go back to the timetable that the live one replaced
   | cleanup(store: cli.File)   // remove the old generations that nobody is reading
-  | status(store: cli.File)    // list the generations
+  | status(store: cli.File)    // list the generations and their readers
 
 Command is cli.Cli
 
@@ -116,12 +117,17 @@ fn roll_back(top: Path) {
   say("rolled back to {generation.name()}")
 }
 
+// Whoever takes the output may be slow, so the store is let go before anything is printed.
 fn clean_up(top: Path) -> u8 {
-  outcomes = Store.open_to_edit(top).clean_up()
+  (outcomes, readers) = {
+    opened = Store.open_to_edit(top)
+    (opened.clean_up(), opened.readers())
+  }
+
   for (name, outcome) in outcomes {
     match outcome {
       :removed => say("removed {name}")
-      :held => say("kept {name}")
+      :held => say("kept {name}, {held_by(readers.get(name) else [])}")
       :failed(e) => complain("can't remove {name}: {e.unquoted()}")
     }
   }
@@ -130,8 +136,25 @@ fn clean_up(top: Path) -> u8 {
 }
 
 fn status(top: Path) {
-  history = Store.open_to_read(top).history()
-  for generation in history.all { say("{generation.name()} {history.role(generation).name}") }
+  (history, readers) = {
+    opened = Store.open_to_read(top)
+    (opened.history(), opened.readers())
+  }
+
+  for generation in history.all {
+    line = "{generation.name()} {history.role(generation).name}"
+    say(
+      if readers.get(generation.name()) is some(found) { "{line}, {held_by(found)}" } else { line }
+    )
+  }
+}
+
+fn held_by(processes: [Holder]) -> Text {
+  if processes.is_empty() {
+    return "held by a process that has just ended or can't be seen from here"
+  }
+
+  "held by {processes.map(holder => holder.text()).join(", ")}"
 }
 
 // Other people choose the names in these lines, and mustn't be able to forge a line with one.

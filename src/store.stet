@@ -11,6 +11,7 @@ import io
 import system
 import ./folders
 import ./generations { Generation, History }
+import ./holders { Holder }
 import ./timetable { Timetable }
 
 const link = "current"
@@ -152,10 +153,8 @@ pub fn Store.clean_up(self) -> List<(Text, Outcome)> {
 }
 
 fn Store.remove_unless_held(self, generation: Generation) -> Outcome {
-  _lock = @top.subfolder(folder_of(generation))
-      .lock(wait: 0s) catch io.Error { reason: :busy, .. } {
-    return :held
-  }
+  folder = @top.subfolder(folder_of(generation))
+  _lock = folder.lock(wait: 0s) catch io.Error { reason: :busy, .. } { return :held }
 
   // It loses its name in one step. So a crash can't leave part of a timetable under that name, and
   // a reader that gets the lock next can tell that it came too late.
@@ -163,6 +162,17 @@ fn Store.remove_unless_held(self, generation: Generation) -> Outcome {
   @top.rename_new(folder_of(generation), retired)
   @top.remove_tree(retired)
   :removed
+}
+
+// Returns the processes that can be seen to hold each generation, by its name.
+pub fn Store.readers(self) -> Map<Text, List<Holder>> {
+  by_inode = holders.on_disk_of(file_details.metadata_of(@top).inode)
+  var by_name = Map<Text, List<Holder>>()
+  for entry in @top.list(shelf) {
+    if by_inode.get(entry.stat.inode) is some(found) { by_name[entry.name] = found }
+  }
+
+  by_name
 }
 
 // Removes a working folder. A killed run may have renamed it without syncing, and a power cut must
