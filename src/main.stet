@@ -3,6 +3,7 @@ import cli
 import io
 import printf
 import sockets
+import tasks
 import unix
 import ./folders
 import ./holders { Holder }
@@ -16,11 +17,16 @@ type Command =
   | publish(store: cli.File, folder: cli.File)  // check a timetable, and make it the live one
   // run a command on the live timetable
   | read(store: cli.File, command: cli.Rest)
-  | rollback(store: cli.File)  // go back to the timetable that the live one replaced
-  | cleanup(store: cli.File)   // remove the old generations that nobody is reading
-  | status(store: cli.File)    // list the generations and their readers
+  | rollback(store: cli.File)          // go back to the timetable that the live one replaced
+  | cleanup(store: cli.File, Cleanup)  // remove the old generations that nobody is reading
+  | status(store: cli.File)            // list the generations and their readers
+
+data Cleanup {
+  wait: Bool,  // stay until the last reader of an old generation has finished, and remove that too
+}
 
 Command is cli.Cli
+Cleanup is cli.Cli
 
 const exit_refused: u8 = 1
 const exit_trouble: u8 = 2
@@ -58,7 +64,7 @@ fn run(command: Command) -> u8 {
     :publish(top, folder) => publish(top.path(), folder.path())
     :read(top, words) => return read(top.path(), words.texts())
     :rollback(top) => roll_back(top.path())
-    :cleanup(top) => return clean_up(top.path())
+    :cleanup(top, options) => return clean_up(top.path(), options)
     :status(top) => status(top.path())
   }
 
@@ -117,22 +123,38 @@ fn roll_back(top: Path) {
   say("rolled back to {generation.name()}")
 }
 
-// Whoever takes the output may be slow, so the store is let go before anything is printed.
-fn clean_up(top: Path) -> u8 {
+fn clean_up(top: Path, options: Cleanup) -> u8 {
+  var already_named = Set<Text>()
+  loop {
+    outcomes = sweep(top, edit already_named)
+    if outcomes.any(outcome => outcome is :failed(_)) { return exit_trouble }
+    if not options.wait or not outcomes.any(outcome => outcome is :held) { return 0 }
+    _ = tasks.sleep(1s)
+  }
+}
+
+// Cleans up once, and reports all but the generations that an earlier sweep has reported as held.
+fn sweep(top: Path, edit already_named: Set<Text>) -> List<store.Outcome> {
+  // Whoever takes the output may be slow, so the store is let go before anything is printed.
   (outcomes, readers) = {
     opened = Store.open_to_edit(top)
-    (opened.clean_up(), opened.readers())
+    done = opened.clean_up()
+    has_news = done.any(((name, outcome)) => outcome is :held and not already_named.has(name))
+    (done, if has_news { opened.readers() } else { Map<Text, List<Holder>>() })
   }
 
   for (name, outcome) in outcomes {
     match outcome {
       :removed => say("removed {name}")
-      :held => say("kept {name}, {held_by(readers.get(name) else [])}")
+      :held => if not already_named.has(name) {
+        say("kept {name}, {held_by(readers.get(name) else [])}")
+        already_named.add(name)
+      }
       :failed(e) => complain("can't remove {name}: {e.unquoted()}")
     }
   }
 
-  if outcomes.any(((_, outcome)) => outcome is :failed(_)) { exit_trouble } else { 0 }
+  outcomes.map(((_, outcome)) => outcome)
 }
 
 fn status(top: Path) {

@@ -300,6 +300,39 @@ test "cleanup leaves a generation until its last reader has finished" with scena
   })
 }
 
+test "cleanup --wait removes a generation after its reader, and holds nobody up" with scenarios {
+  with_drops(() => {
+    Exec.register("sign", Script { steps: [:sleep(1m)] })
+    publish_each(["a"])
+    running = start_command("read store sign")
+    wait(1s)
+    publish_each(["b", "c", "d"])
+    cleaner = start_command("cleanup store --wait")
+    wait(10s)
+    publish_each(["e"])
+    expect running.exit_code() is none and cleaner.exit_code() is none
+    expect timetable_in("store/generations/000001") == timetable_in("a")
+
+    expect cleaner.wait_for_exit(1m) == 0
+    expect cleaner.stdout().lines() == [
+      "kept 000001, held by a process that has just ended or can't be seen from here",
+      "removed 000002-after-000001",
+      "removed 000001",
+    ]
+  })
+}
+
+test "a generation that can't be removed is reported, and the others still go" with scenarios {
+  with_drops(() => {
+    publish_each(["a", "b", "c", "d", "e"])
+    main_host().run_function(() => file_details.chmod("store/generations/000001/sailings", 0o555))
+    outcome = run_command("cleanup store --wait")
+    expect outcome.exit_code == 2 and outcome.stdout == "removed 000002-after-000001\n"
+    expect outcome.stderr.starts_with("ferry: can't remove 000001: ")
+    expect not names_in("store/generations").has("000001")
+  })
+}
+
 test "whatever interrupts a cleanup, each generation is whole or gone" with scenarios {
   with_drops(() => {
     publish_each(["a", "b", "c", "d"])

@@ -34,3 +34,11 @@ expect_exit 143 wait "$wrapper"
 expect_exit 0 "$PROGRAM" cleanup store
 expect_text out 'removed 000001'
 expect_text out 'kept 000002-after-000001'
+
+timeout 20 "$PROGRAM" cleanup store --wait > waiting &
+cleaner=$!
+eventually grep -q "$stray (sleep)" waiting
+kill "$stray"
+stray=
+expect_exit 0 wait "$cleaner"
+expect_text waiting 'removed 000002-after-000001'
