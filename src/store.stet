@@ -76,6 +76,10 @@ fn foreign_link(top: io.Folder) -> Refused {
 
 // Makes a copy of `drop` the live timetable.
 pub fn Store.publish(self, drop: io.Folder) -> (Generation, Timetable) {
+  // The link moves only after a check has passed and a flush has succeeded.
+  claim before Store.make_live(_, _) { folders.check returned _ and io.Folder.sync_tree returned _ }
+  claim if succeeds { Store.make_live returned _ }
+
   generation = @history().next()
   @discard(incoming)
   checked = @stage(drop) catch e {
@@ -101,6 +105,11 @@ fn Store.stage(self, drop: io.Folder) -> Timetable {
 
 // Goes back to the generation that the live one replaced, and returns it.
 pub fn Store.roll_back(self) -> Generation {
+  claim before Store.make_live(_, target) {
+    folders.check returned _
+      and any Store.history(_) returned history { history.live?.previous == target.number }
+  }
+
   history = @history()
   live = history.live else fail nothing_published(@top)
   earlier = history.before(live)
@@ -123,6 +132,10 @@ pub type Outcome = removed | held | failed(io.Error)
 // Removes the old generations that nobody holds, and whatever killed runs have left. Returns what
 // came of each, by its name. One that can't be removed doesn't keep the rest from being tried.
 pub fn Store.clean_up(self) -> List<(Text, Outcome)> {
+  claim before Store.remove_unless_held(_, target) {
+    any Store.history(_) returned history { history.role(target) is :old }
+  }
+
   history = @history()
   if history.live is none { fail nothing_published(@top) }
 
@@ -153,6 +166,10 @@ pub fn Store.clean_up(self) -> List<(Text, Outcome)> {
 }
 
 fn Store.remove_unless_held(self, generation: Generation) -> Outcome {
+  // Nothing is touched unless the exclusive lock was won.
+  claim before io.Folder.rename_new(_, _, _, _, _) { io.Folder.lock(shared: false) returned _ }
+  claim before io.Folder.remove_tree(_, _, _) { io.Folder.rename_new returned _ }
+
   folder = @top.subfolder(folder_of(generation))
   _lock = folder.lock(wait: 0s) catch io.Error { reason: :busy, .. } { return :held }
 
