@@ -104,8 +104,12 @@ fn read(top: Path, words: [Text]) -> u8 {
   }
 
   ending = reader.run(pin, program, command[1..]) catch e {
-    complain("can't run {program}: {e.reason}")
-    return if e.reason is :missing { 127 } else { 126 }
+    match e {
+      :not_a_program => complain("can't run {program}: it isn't a program, or has no #! line")
+      :failed(reason) => complain("can't run {program}: {reason}")
+    }
+
+    return if e is :failed(:missing) { 127 } else { 126 }
   }
 
   match ending {

@@ -12,7 +12,7 @@ const placeholder = `{timetable}`
 // command inherits none of those, so a higher number would also cost it a shell's <(…).
 const lock_descriptor = 10
 
-pub data CannotRun { reason: system.FsError }
+pub type CannotRun = not_a_program | failed(system.FsError)
 
 pub type Ending = exited(u8) | killed(signal: u8)
 
@@ -22,7 +22,7 @@ pub type Ending = exited(u8) | killed(signal: u8)
 pub fn run(pin: Pin, program: Str, arguments: [Text]) -> Ending {
   lock = match Exec.from_file(pin.lock.file, 0) {
     :ok(descriptor) => descriptor
-    :failed(reason) => fail CannotRun { reason }
+    :failed(reason) => fail CannotRun.failed(reason)
   }
 
   options = exec.Start {
@@ -44,8 +44,8 @@ pub fn run(pin: Pin, program: Str, arguments: [Text]) -> Ending {
   sockets.receive_signals([:term, :hup, :int, :quit, :usr1, :usr2], signals => {
     match exec.start(command, options) {
       :started(child) => wait_for(child, signals)
-      :not_runnable => fail CannotRun { reason: :invalid }
-      :failed(reason) => fail CannotRun { reason }
+      :not_runnable => fail CannotRun.not_a_program
+      :failed(reason) => fail CannotRun.failed(reason)
     }
   })
 }

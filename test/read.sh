@@ -21,6 +21,9 @@ expect_exit 0 "$PROGRAM" read store -- true
 expect_exit 125 "$PROGRAM" read store
 expect_exit 127 "$PROGRAM" read store no-such-program
 expect_exit 126 "$PROGRAM" read store '{timetable}/fleet.csv'
+echo true > bare && chmod +x bare
+expect_exit 126 "$PROGRAM" read store ./bare
+expect_text err 'no #! line'
 
 # The lock is a shared one, and lasts even if the command closes its own copy.
 expect_exit 0 "$PROGRAM" read store "$PROGRAM" read store true
