@@ -81,6 +81,7 @@ fn faults_in_order(start: Str, sailings: [Sailing]) -> List<Fault> {
   // The sailing that arrives last so far. A long crossing can overlap more than the next one.
   var latest: Size? = none
   for at, sailing in sailings {
+    // Until there's a fault, the sailings so far are one chain, and `latest` is its last link.
     invariant found.is_empty() == every i in 0..at { follows_on(start, sailings, i) }
     invariant if latest is some(index) {
       index < at and (index == at - 1 or not found.is_empty())
@@ -110,7 +111,6 @@ proof fn order_is_ignored(start: Str, a: [Sailing], b: [Sailing]) {
   require is_permutation(a, b)
   claim can_sail(start, a) == can_sail(start, b)
 
-  permutation_all_pairs(a, b, (x, y) => are_apart(x, y))
   permutation_all_pairs(b, a, (x, y) => are_apart(x, y))
   permutation_has_same_items(a, b)
 }
