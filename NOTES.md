@@ -11,3 +11,20 @@
 4. A sound timetable is accepted. One that's turned away has its offending sailings named, and the live one stays as it was.
 5. Cleanup never removes the live timetable, a spare, or one that somebody holds. It removes the old ones that nobody holds, and names the processes that keep the rest.
 6. A rollback goes to the timetable that was live before this one was published, and never to one that was withdrawn or never went live.
+
+## Other rules
+- A boat may leave in the minute that it arrives, and a sailing may end where it began.
+- A sailing has to arrive after it departs. An earlier time with no `+1` is refused, and isn't taken to mean the next day.
+- Names of boats and ports have to match exactly, apart from spaces around them. Every boat has to be in fleet.csv, once. Sailings' names needn't be unique.
+- A timetable with no sailings is turned away, and so is one that has a link, a pipe or a device in it, or CSV that isn't UTF-8.
+- Rows that can't be read are reported first. Boats are judged once there are none.
+- A folder that's seen to change while it's being copied is turned away. One that's half written and standing still can't be told from a finished one, so publish only when the drop is complete.
+- Published files are read-only, and otherwise follow the publisher's umask. A reader needs only to read the store.
+- Each publish makes a generation, even if nothing has changed. To undo a rollback, publish the withdrawn generation's folder.
+- A rollback checks its target again, and refuses one that no longer passes.
+- After a kill, or a message that a generation "may be live", look at `status` before repeating a rollback, since each one goes a step further back.
+- Publish, rollback, cleanup and status wait their turn. A reader never waits for them, but does wait while some other program has an exclusive lock on the live generation.
+- Cleanup exits with 0 when it has to keep a generation. It removes what killed runs have left, and nothing that it doesn't recognize. With no `current` link, it removes nothing.
+- Cleanup names the wrapper, its command and any process that has inherited the lock. Of another user's reader, anyone but root sees only the wrapper.
+- A reader's command has the lock as descriptor 10, so a process that it leaves running keeps the generation too. It doesn't inherit descriptors 3 to 9, or variables whose names begin with `STET_`.
+- The wrapper passes on TERM, HUP, USR1 and USR2. It passes on INT and QUIT unless its input or its errors are a terminal, which sends those to the command itself. If the wrapper is killed, so is its command.
