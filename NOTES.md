@@ -26,5 +26,5 @@
 - Publish, rollback, cleanup and status wait their turn. A reader never waits for them, but does wait while some other program has an exclusive lock on the live generation.
 - Cleanup exits with 0 when it has to keep a generation. It removes what killed runs have left, and nothing that it doesn't recognize. With no `current` link, it removes nothing.
 - Cleanup names the wrapper, its command and any process that has inherited the lock. Of another user's reader, anyone but root sees only the wrapper.
-- A reader's command has the lock as descriptor 10, so a process that it leaves running keeps the generation too. It doesn't inherit descriptors 3 to 9, or variables whose names begin with `STET_`.
+- A reader's command has the lock as descriptor 10, so a process that it leaves running keeps the generation too, unless that descriptor is closed or unlocked. The wrapper has a lock of its own until the command ends, so a command that waits to make descriptor 10 exclusive waits forever. It doesn't inherit descriptors 3 to 9, or variables whose names begin with `STET_`.
 - The wrapper passes on TERM, HUP, USR1 and USR2. It passes on INT and QUIT unless its input or its errors are a terminal, which sends those to the command itself. If the wrapper is killed, so is its command.

@@ -16,11 +16,11 @@ pub type CannotRun = not_a_program | failed(system.FsError)
 
 pub type Ending = exited(u8) | killed(signal: u8)
 
-// Runs the command to its end. The lock is held twice over. This process keeps it, in case the
-// command closes its descriptors. The command inherits it, so that it also covers any process that
-// the command leaves running, and the last moments of a command whose wrapper was killed.
+// Runs the command to its end. This process keeps one of the pin's locks, in case the command
+// closes or unlocks its descriptors. The command inherits the other, which also covers any process
+// that it leaves running, and its last moments if the wrapper is killed.
 pub fn run(pin: Pin, program: Str, arguments: [Text]) -> Ending {
-  lock = match Exec.from_file(pin.lock.file, 0) {
+  lock = match Exec.from_file(pin.lent.file, 0) {
     :ok(descriptor) => descriptor
     :failed(reason) => fail CannotRun.failed(reason)
   }

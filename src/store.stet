@@ -200,8 +200,11 @@ fn Store.discard(self, working_folder: Str) {
   @top.remove_tree(working_folder)
 }
 
-// A generation that stays at `path`, whole, for as long as this value or a copy of its lock lives.
-pub type Pin { pub readonly path: Text, pub readonly lock: io.Lock }
+// A generation that stays at `path`, whole, for as long as this value lives.
+//
+// Unlocking a descriptor unlocks every copy of it. So there are two separate locks: `lent` may be
+// copied to a child, and `kept` is private so that it can't be.
+pub type Pin { pub readonly path: Text, kept: io.Lock, pub readonly lent: io.Lock }
 
 // Pins the live generation. It needs no right to write in the store.
 pub fn pin(path: Path) -> Pin {
@@ -209,9 +212,9 @@ pub fn pin(path: Path) -> Pin {
   real_top = io.real_path(path)
   loop {
     generation = live_in(top) else fail nothing_published(top)
-    if try_to_hold(top, generation) is some(lock) {
-      return Pin { path: "{real_top}/{folder_of(generation)}", lock }
-    }
+    kept = try_to_hold(top, generation) else continue
+    lent = try_to_hold(top, generation) else continue
+    return Pin { path: "{real_top}/{folder_of(generation)}", kept, lent }
   }
 }
 

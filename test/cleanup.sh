@@ -42,3 +42,20 @@ kill "$stray"
 stray=
 expect_exit 0 wait "$cleaner"
 expect_text waiting 'removed 000002-after-000001'
+
+# Whatever a command does to the lock that it inherited, it keeps its timetable while it runs.
+cat > careless <<'END'
+eval "$1"
+for _ in 1 2 3; do "$PROGRAM" publish store "$2"; done
+"$PROGRAM" cleanup store
+diff -r "$2" "$FERRY_TIMETABLE"
+END
+for slip in \
+  'flock --unlock 10' \
+  'flock --exclusive --nonblock 10; flock --unlock 10' \
+  'for fd in $(ls /proc/$$/fd); do flock --unlock "$fd"; done' \
+  'exec 10<&-'; do
+  name=$(basename "$(readlink store/current)")
+  expect_exit 0 "$PROGRAM" read store bash careless "$slip" "$project/sample"
+  expect_text out "kept $name, held by "
+done

@@ -30,6 +30,9 @@ expect_exit 0 "$PROGRAM" read store "$PROGRAM" read store true
 expect_exit 1 "$PROGRAM" read store bash -c 'exec 10<&-; flock --nonblock "$FERRY_TIMETABLE" true'
 is_free "$live" || fail "the lock outlived its reader"
 
+# A command can't shut other readers out by making its own lock exclusive.
+expect_exit 1 "$PROGRAM" read store flock --exclusive --nonblock 10
+
 # It lasts for a process that the command leaves behind.
 expect_exit 0 "$PROGRAM" read store sh -c 'exec 3< /dev/null; sleep 60 & echo $!'
 is_free "$live" && fail "the process that was left behind isn't covered"
