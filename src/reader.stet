@@ -20,6 +20,23 @@ pub type Ending = exited(u8) | killed(signal: u8)
 // closes or unlocks its descriptors. The command inherits the other, which also covers any process
 // that it leaves running, and its last moments if the wrapper is killed.
 pub fn run(pin: Pin, program: Str, arguments: [Text]) -> Ending {
+  // The command is given the pinned path, and the lock that's meant for it.
+  claim before exec.start(_, options) {
+    options.env.map(variable => variable.value) == [pin.path]
+      and any Exec.from_file(file, _) returned :ok(lock) {
+        identical(file, pin.lent.file) and options.extra_fds == [lock.id()]
+      }
+  }
+
+  // The pin is borrowed until this returns, which is only once the command has ended.
+  claim if succeeds {
+    any exec.start(_, _) returned :started(child) {
+      exec.wait_for_end(child) returned :exited(_) | :killed(_)
+    }
+  }
+
+  claim if fails { exec.start never returned :started(_) }
+
   lock = match Exec.from_file(pin.lent.file, 0) {
     :ok(descriptor) => descriptor
     :failed(reason) => fail CannotRun.failed(reason)

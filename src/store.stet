@@ -208,6 +208,17 @@ pub type Pin { pub readonly path: Text, kept: io.Lock, pub readonly lent: io.Loc
 
 // Pins the live generation. It needs no right to write in the store.
 pub fn pin(path: Path) -> Pin {
+  // The path is that of a generation that the link led to, and both locks are on that generation.
+  claim if succeeds {
+    any live_in(top) returned some(generation) {
+      any io.real_path(asked) returned real_top {
+        identical(asked, path) and result.path == "{real_top}/{folder_of(generation)}"
+      }
+        and is_held_by(top, generation, result.kept)
+        and is_held_by(top, generation, result.lent)
+    }
+  }
+
   top = io.Folder.open_to_read(path)
   real_top = io.real_path(path)
   loop {
@@ -218,9 +229,31 @@ pub fn pin(path: Path) -> Pin {
   }
 }
 
+spec fn is_held_by(top: io.Folder, generation: Generation, lock: io.Lock) -> Bool {
+  any try_to_hold(parent, held) returned some(won) {
+    identical(parent, top) and held == generation and identical(won, lock)
+  }
+}
+
 // The generation was live a moment ago, but may have been replaced and cleaned up at any point
 // since. Returns none if the link has to be read again.
 fn try_to_hold(top: io.Folder, generation: Generation) -> io.Lock? {
+  // The lock is a shared one, on a folder that still had the generation's name once it was locked.
+  claim before io.Folder.stat(_, _) { io.Folder.lock returned _ }
+  claim if succeeds and result is some(lock) {
+    any io.Folder.lock(folder, _, shared) returned won {
+      shared and identical(won, lock) and any io.Folder.stat(parent, name) returned some(named) {
+        identical(parent, top)
+          and name == folder_of(generation)
+          and any io.Folder.stat(opened, below) returned some(locked) {
+            identical(opened, folder)
+              and below == ""
+              and (named.device, named.inode) == (locked.device, locked.inode)
+          }
+      }
+    }
+  }
+
   folder = top.subfolder(folder_of(generation)) catch e {
     if e.reason is :missing and live_in(top) != generation { return none }
     fail e
