@@ -5,7 +5,7 @@
 
 pub type Number = Int where it >= 1
 
-pub data Generation { number: Number, previous: Number? }
+pub data Generation { number: Number, previous: Number? } where (previous else 0) < number
 
 pub fn Generation.name(self) -> Text {
   own = @number.zero_pad(6)
@@ -14,9 +14,13 @@ pub fn Generation.name(self) -> Text {
 
 // Returns none for any name that this program wouldn't have made.
 pub fn parse(name: Str) -> Generation? {
+  claim if result is some(generation) { generation.name() == name }
+
   (own, rest) = name.cut_text("-after-")
-  var generation = Generation { number: try parse_number(own), previous: none }
-  if rest is some(digits) { generation.previous = try parse_number(digits) }
+  number = try parse_number(own)
+  previous: Number? = if rest is some(digits) { try parse_number(digits) } else { none }
+  if (previous else 0) >= number { return none }
+  generation = Generation { number, previous }
   if generation.name() == name { generation } else { none }
 }
 

@@ -9,6 +9,10 @@ test "other names aren't generations" {
   expect parse(name) is none
 }
 
+test "no generation comes after itself, or after a later one" {
+  expect parse(each("000007-after-000007", "000007-after-000008")) is none
+}
+
 test "a number isn't used again after a rollback" {
   first = History { live: none, all: [] }.next()
   second = History { live: first, all: [first] }.next()

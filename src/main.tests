@@ -273,6 +273,25 @@ test "cleanup keeps the live timetable, two spares and what isn't its own" with 
   })
 }
 
+test "cleanup leaves a folder whose name is only like one of its own" with scenarios {
+  with_drops(() => {
+    publish_each(["a", "b", "c"])
+    name = each(
+      ".old-notes",
+      ".old-",
+      ".old-1",
+      ".old-000001.bak",
+      ".old-.old-000001",
+      ".incoming-notes",
+      "000001.bak",
+      "000001-after-000002",
+    )
+    write_file("store/generations/{name}/fleet.csv", "mine")
+    expect run_command("cleanup store") == CommandResult {}
+    expect read_file("store/generations/{name}/fleet.csv") == "mine"
+  })
+}
+
 test "cleanup removes nothing if the link has gone" with scenarios {
   with_drops(() => {
     publish_each(["a", "b"])

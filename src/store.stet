@@ -58,6 +58,10 @@ pub fn Store.history(self) -> History {
 
 fn folder_of(generation: Generation) -> Text { "{shelf}/{generation.name()}" }
 
+fn is_retired(name: Str) -> Bool {
+  name.strip_prefix(retired_prefix) is some(rest) and generations.parse(rest) is not none
+}
+
 // Returns none if nothing has been published yet.
 fn live_in(top: io.Folder) -> Generation? {
   target = file_details.link_target_in(top, link) catch e {
@@ -147,7 +151,7 @@ pub fn Store.clean_up(self) -> List<(Text, Outcome)> {
   for name in @top.list_names(shelf) {
     path = "{shelf}/{name}"
     outcome: Outcome = {
-      if path == incoming or name.starts_with(retired_prefix) {
+      if path == incoming or is_retired(name) {
         @discard(path)
         :removed
       } else if generations.parse(name) is some(generation) and history.role(generation) is :old {
