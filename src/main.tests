@@ -292,6 +292,31 @@ test "cleanup leaves a folder whose name is only like one of its own" with scena
   })
 }
 
+test "cleanup alone clears away all that an interrupted swap has left" with scenarios {
+  with_drops(() => {
+    publish_each(["a", "b"])
+    command = each("publish store c", "rollback store")
+    _ = simulate(() => run_command(command))
+    expect run_command("cleanup store").exit_code == 0
+    expect names_in("store") == ["current", "generations"]
+    expect names_in("store/generations").all(name => generations.parse(name) is not none)
+  })
+}
+
+test "cleanup removes a link that was never swapped in, and no file of that name" with scenarios {
+  with_drops(() => {
+    publish_each(["a"])
+    main_host()
+      .run_function(() => file_details.make_symlink("generations/000001", "store/.current.new"))
+    expect run_command("cleanup store") == CommandResult { stdout: "removed .current.new\n" }
+    expect is_live("a")
+
+    write_file("store/.current.new", "mine")
+    expect run_command("cleanup store") == CommandResult {}
+    expect read_file("store/.current.new") == "mine"
+  })
+}
+
 test "cleanup removes nothing if the link has gone" with scenarios {
   with_drops(() => {
     publish_each(["a", "b"])

@@ -1,6 +1,7 @@
 // The folder that timetables are published in:
 //
 //     current                  a link to the live generation
+//     .current.new             a link that's about to replace it
 //     generations/NAME/        one whole timetable, which never changes while it has that name
 //     generations/.incoming/   one that's being copied and checked
 //     generations/.old-NAME/   one that's being deleted
@@ -148,6 +149,7 @@ pub fn Store.clean_up(self) -> List<(Text, Outcome)> {
   @top.sync()
 
   var outcomes = List<(Text, Outcome)>()
+  if @top.stat(new_link)?.kind == :link { outcomes.push((new_link, @remove_new_link())) }
   for name in @top.list_names(shelf) {
     path = "{shelf}/{name}"
     outcome: Outcome = {
@@ -167,6 +169,11 @@ pub fn Store.clean_up(self) -> List<(Text, Outcome)> {
   }
 
   outcomes
+}
+
+fn Store.remove_new_link(self) -> Outcome {
+  @top.remove(new_link) catch e { return :failed(e) }
+  :removed
 }
 
 fn Store.remove_unless_held(self, generation: Generation) -> Outcome {
