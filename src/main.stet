@@ -77,12 +77,18 @@ fn check(folder: Path) {
 }
 
 fn publish(top: Path, folder: Path) {
-  drop = io.Folder.open_to_read(folder)
+  // A mistyped folder mustn't leave a new store behind.
+  _ = io.Folder.open_to_read(folder)
   if io.is_within("{top}/generations", folder) {
     fail Refused { reason: "the store can't be inside the folder that's published" }
   }
 
-  (generation, checked) = Store.create(top).publish(drop)
+  // The folder may be an old generation, which a cleanup can take apart until it's this run's turn.
+  (generation, checked) = {
+    opened = Store.create(top)
+    opened.publish(io.Folder.open_to_read(folder))
+  }
+
   say("published {generation.name()}: {checked.summary()}")
 }
 

@@ -116,6 +116,9 @@ test "a timetable that's turned away leaves no trace" with scenarios {
     expect run_command("publish store bad") == rejection(clash)
     expect is_live("a")
     expect names_in("store/generations") == ["000001"]
+
+    expect run_command("publish other nowhere").exit_code == 2
+    expect not names_in(".").has("other")
   })
 }
 
@@ -402,6 +405,26 @@ test "a power cut can't bring back a link to what cleanup has removed" with scen
     expect run_command("cleanup store").exit_code == 0
     power_loss()
     expect is_live("a") or is_live("b")
+  })
+}
+
+test "a publish that has waited its turn doesn't copy what's half removed by then" with scenarios {
+  with_drops(() => {
+    publish_each(["a", "b", "c", "d"])
+
+    // This plays a cleanup that's killed after one file. The timetable is still sound without it.
+    publisher = main_host().run_function(() => {
+      _turn = io.lock("store/")
+      waiting = start_command("publish store store/generations/000001")
+      wait(1s)
+      io.rename("store/generations/000001", "store/generations/.old-000001")
+      io.remove("store/generations/.old-000001/sailings/back.csv")
+      waiting
+    })
+
+    expect publisher.wait_for_exit(1m) == 2
+    expect publisher.stderr() == "ferry: store/generations/000001: no such file or folder\n"
+    expect is_live("d")
   })
 }
 
