@@ -24,6 +24,11 @@ pub fn parse(name: Str) -> Generation? {
   if generation.name() == name { generation } else { none }
 }
 
+// No generation can be mistaken for another, or overlooked.
+pub proof fn name_reads_back(generation: Generation) {
+  claim parse(generation.name()) == generation
+}
+
 fn parse_number(digits: Str) -> Number? { Number.of(try digits.to_int()) }
 
 // What a store has in it. `all` may include some that were withdrawn by a rollback, or that never

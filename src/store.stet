@@ -53,11 +53,31 @@ pub fn Store.open_to_read(path: Path) -> Store {
 }
 
 pub fn Store.history(self) -> History {
-  all = @top.list_names(shelf).filter_map(name => generations.parse(name))
+  // It has what the link leads to, and leaves out no generation that's on the shelf.
+  claim if succeeds {
+    live_in(@top) returned result.live and any io.Folder.list_names(top, path) returned names {
+      identical(top, @top) and path == shelf and every generation: Generation {
+        result.all.has(generation) == names.has(generation.name())
+      }
+    }
+  }
+
+  names = @top.list_names(shelf)
+  all = names.filter_map(name => generations.parse(name))
+  prove every generation: Generation { all.has(generation) == names.has(generation.name()) } by {
+    generations.name_reads_back(generation)
+  }
+
   History { live: live_in(@top), all: all.sorted_by(generation => generation.number) }
 }
 
 fn folder_of(generation: Generation) -> Text { "{shelf}/{generation.name()}" }
+
+spec fn was_opened_at(folder: io.Folder, top: io.Folder, path: Str) -> Bool {
+  any io.Folder.subfolder(parent, name) returned opened {
+    identical(parent, top) and name == path and identical(opened, folder)
+  }
+}
 
 fn is_retired(name: Str) -> Bool {
   name.strip_prefix(retired_prefix) is some(rest) and generations.parse(rest) is not none
@@ -65,6 +85,16 @@ fn is_retired(name: Str) -> Bool {
 
 // Returns none if nothing has been published yet.
 fn live_in(top: io.Folder) -> Generation? {
+  claim if succeeds {
+    if result is some(generation) {
+      any file_details.link_target_in(parent, path) returned target {
+        identical(parent, top) and path == link and target == folder_of(generation)
+      }
+    } else {
+      file_details.link_target_in(top, link) failed io.Error { reason: :missing, .. }
+    }
+  }
+
   target = file_details.link_target_in(top, link) catch e {
     if e.reason is :missing { return none }
     if e.reason is :invalid { fail foreign_link(top) }
@@ -81,9 +111,50 @@ fn foreign_link(top: io.Folder) -> Refused {
 
 // Makes a copy of `drop` the live timetable.
 pub fn Store.publish(self, drop: io.Folder) -> (Generation, Timetable) {
-  // The link moves only after a check has passed and a flush has succeeded.
-  claim before Store.make_live(_, _) { folders.check returned _ and io.Folder.sync_tree returned _ }
-  claim if succeeds { Store.make_live returned _ }
+  // The copy starts from nothing, and is complete before it's checked or flushed.
+  claim before folders.copy_all(_, to) {
+    was_opened_at(to, @top, incoming)
+      and Store.discard(self, incoming) returned _
+      and folders.copy_all never called
+      and folders.check never called
+      and io.Folder.sync_tree never called
+  }
+
+  // Only that copy gets a generation's name, and only once it has passed and is on the disk.
+  claim before io.Folder.rename_new(top, from, _, durable, into) {
+    identical(top, @top)
+      and from == incoming
+      and durable
+      and into is none
+      and any folders.copy_all(original, staged) returned _ {
+        identical(original, drop)
+          and folders.check(staged) returned _
+          and io.Folder.sync_tree(staged, "") returned _
+      }
+      and after folders.copy_all returned _ { Store.discard never called }
+  }
+
+  // That name is the one that goes live, and it says which generation was live until now.
+  claim before Store.make_live(_, target) {
+    io.Folder.rename_new(to: folder_of(target)) returned _
+      and any Store.history(_) returned history {
+        target.previous == history.live?.number
+          and every other in history.all { other.number < target.number }
+      }
+  }
+
+  claim if succeeds { Store.make_live(self, result.0) returned _ }
+
+  // Nothing else writes.
+  claim never uses files except [
+    files.read,
+    Store.discard,
+    io.Folder.make_folders,
+    folders.copy_all,
+    io.Folder.sync_tree,
+    io.Folder.rename_new,
+    Store.make_live,
+  ]
 
   generation = @history().next()
   @discard(incoming)
@@ -110,10 +181,14 @@ fn Store.stage(self, drop: io.Folder) -> Timetable {
 
 // Goes back to the generation that the live one replaced, and returns it.
 pub fn Store.roll_back(self) -> Generation {
+  // What goes live is the live generation's predecessor, and it's that folder that has passed.
   claim before Store.make_live(_, target) {
-    folders.check returned _
-      and any Store.history(_) returned history { history.live?.previous == target.number }
+    any Store.history(_) returned history { history.live?.previous == target.number }
+      and any folders.check(folder) returned _ { was_opened_at(folder, @top, folder_of(target)) }
   }
+
+  claim if succeeds { Store.make_live(self, result) returned _ }
+  claim never uses files except [files.read, Store.make_live]
 
   history = @history()
   live = history.live else fail nothing_published(@top)
@@ -127,6 +202,24 @@ pub fn Store.roll_back(self) -> Generation {
 }
 
 fn Store.make_live(self, generation: Generation) {
+  // The link is never missing. One rename replaces it with a link to this generation.
+  claim before io.Folder.remove(_, path, _) { path == new_link and io.Folder.rename never called }
+  claim before io.Folder.rename(top, from, to, durable, into) {
+    identical(top, @top)
+      and from == new_link
+      and to == link
+      and durable
+      and into is none
+      and last file_details.make_symlink_below(@top, new_link, folder_of(generation)) returned _
+  }
+
+  claim succeeds == io.Folder.rename returned _
+  claim never uses files except [
+    io.Folder.remove,
+    file_details.make_symlink_below,
+    io.Folder.rename,
+  ]
+
   @top.remove(new_link, durable: false)
   file_details.make_symlink_below(@top, new_link, folder_of(generation))
   @top.rename(new_link, link) catch cause { fail Unconfirmed { generation, cause } }
