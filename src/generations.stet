@@ -72,9 +72,16 @@ pub fn History.role(self, generation: Generation) -> Role {
     if generation == first or generation == @before(first) { result is :live | :spare }
   }
 
+  // It leaves no other spares, so the store doesn't grow forever.
+  claim if result is :spare {
+    @live is some(live)
+      and @before(live) is some(first)
+      and (generation == first or generation == @before(first))
+  }
+
   // Cleanup never frees a number for `next` to use again.
-  claim if result is :old {
-    any other in @all { other.number > generation.number }
+  claim if result is :old | :newest {
+    (result is :old) == any other in @all { other.number > generation.number }
   }
 
   if generation == @live { return :live }

@@ -1,5 +1,6 @@
 // The command line: what each command prints, and its exit code.
 import cli
+import exec
 import io
 import printf
 import sockets
@@ -31,6 +32,29 @@ Cleanup is cli.Cli
 const exit_refused: u8 = 1
 const exit_trouble: u8 = 2
 const exit_not_started: u8 = 125
+
+// Apart from making folders, only publish, rollback and cleanup write, and their claims say what.
+claim never uses files except [
+  files.read,
+  io.Folder.lock,
+  io.Folder.open_or_create,
+  io.Folder.open_to_edit,
+  io.Folder.make_folders,
+  exec.start,
+  Store.publish,
+  Store.roll_back,
+  Store.clean_up,
+]
+
+// A store is only changed by the run whose turn it is.
+claim before Store.publish(opened, _) { has_turn(opened) }
+claim before Store.roll_back(opened) { has_turn(opened) }
+claim before Store.clean_up(opened) { has_turn(opened) }
+
+spec fn has_turn(opened: Store) -> Bool {
+  any Store.create(_) returned created { identical(created, opened) }
+    or any Store.open_to_edit(_) returned found { identical(found, opened) }
+}
 
 fn main() -> u8 {
   command = cli.read<Command>("ferry") catch e { return cli.report(e) }

@@ -30,8 +30,16 @@ pub data Unconfirmed { generation: Generation, cause: io.Error }
 // A store that nobody else can change for as long as this value lives.
 pub type Store { top: io.Folder, turn: io.Lock }
 
+spec fn Store.has_sole_use(self) -> Bool {
+  any io.Folder.lock(folder, _, shared) returned lock {
+    not shared and identical(folder, @top) and identical(lock, @turn)
+  }
+}
+
 // Opens a store, or makes a new one, and waits for any other writer to finish.
 pub fn Store.create(path: Path) -> Store {
+  claim if succeeds { result.has_sole_use() }
+
   top = io.Folder.open_or_create(path)
   turn = top.lock()
   top.make_folders(shelf)
@@ -40,6 +48,8 @@ pub fn Store.create(path: Path) -> Store {
 
 // Opens a store that exists, and waits for any other writer to finish.
 pub fn Store.open_to_edit(path: Path) -> Store {
+  claim if succeeds { result.has_sole_use() }
+
   top = io.Folder.open_to_edit(path)
   turn = top.lock()
   Store { top, turn }
@@ -77,6 +87,17 @@ spec fn was_opened_at(folder: io.Folder, top: io.Folder, path: Str) -> Bool {
   any io.Folder.subfolder(parent, name) returned opened {
     identical(parent, top) and name == path and identical(opened, folder)
   }
+}
+
+// The only folders that are ever deleted. No reader is given one, and only this program makes them.
+spec fn is_working_folder(path: Str) -> Bool {
+  path == "generations/.incoming"
+    or any generation: Generation { path == "generations/.old-{generation.name()}" }
+}
+
+// So a generation isn't deleted, or written to, while it has its name.
+pub proof fn no_generation_is_a_working_folder(generation: Generation) {
+  claim not is_working_folder(folder_of(generation))
 }
 
 fn is_retired(name: Str) -> Bool {
@@ -230,49 +251,102 @@ pub type Outcome = removed | held | failed(io.Error)
 // Removes the old generations that nobody holds, and whatever killed runs have left. Returns what
 // came of each, by its name. One that can't be removed doesn't keep the rest from being tried.
 pub fn Store.clean_up(self) -> List<(Text, Outcome)> {
+  // The old generations are tried, all of them and no others.
   claim before Store.remove_unless_held(_, target) {
-    any Store.history(_) returned history { history.role(target) is :old }
+    any Store.history(_) returned history {
+      history.live is not none and history.role(target) is :old
+    }
   }
 
-  history = @history()
-  if history.live is none { fail nothing_published(@top) }
+  claim if succeeds {
+    any Store.history(_) returned history {
+      every generation in history.all {
+        if history.role(generation) is :old { Store.remove_unless_held(self, generation) called }
+      }
+    }
+  }
 
   // A killed run may have swapped the link without syncing it. A power cut must not swap it back to
   // a generation that's about to be removed.
+  claim before Store.remove_unless_held(_, _) { io.Folder.sync(@top, "") returned _ }
+
+  claim before io.Folder.remove(_, path, _) { path == new_link }
+  claim never uses files except [
+    files.read,
+    io.Folder.sync,
+    io.Folder.remove,
+    Store.discard,
+    Store.remove_unless_held,
+  ]
+
+  history = @history()
+  if history.live is none { fail nothing_published(@top) }
   @top.sync()
 
-  var outcomes = List<(Text, Outcome)>()
-  if @top.stat(new_link)?.kind == :link { outcomes.push((new_link, @remove_new_link())) }
-  for name in @top.list_names(shelf) {
-    path = "{shelf}/{name}"
-    outcome: Outcome = {
-      if path == incoming or is_retired(name) {
-        @discard(path)
-        :removed
-      } else if generations.parse(name) is some(generation) and history.role(generation) is :old {
-        @remove_unless_held(generation)
-      } else {
-        continue
-      }
-    } catch e {
-      :failed(e)
+  var outcomes = @clear_leftovers()
+  for at, generation in history.all {
+    invariant every earlier in history.all[..at] {
+      if history.role(earlier) is :old { Store.remove_unless_held(self, earlier) called }
     }
 
-    outcomes.push((name, outcome))
+    if history.role(generation) is not :old { continue }
+    outcome = @remove_unless_held(generation) catch e { :failed(e) }
+    outcomes.push((generation.name(), outcome))
   }
 
   outcomes
 }
 
-fn Store.remove_new_link(self) -> Outcome {
-  @top.remove(new_link) catch e { return :failed(e) }
+// Removes what killed runs have left.
+fn Store.clear_leftovers(self) -> List<(Text, Outcome)> {
+  var outcomes = List<(Text, Outcome)>()
+  if @top.stat(new_link)?.kind == :link {
+    outcomes.push((new_link, attempt(() => @top.remove(new_link))))
+  }
+
+  for name in @top.list_names(shelf) {
+    path = "{shelf}/{name}"
+    if path == incoming or is_retired(name) { outcomes.push((name, attempt(() => @discard(path)))) }
+  }
+
+  outcomes
+}
+
+fn attempt(removal: fn() fails io.Error) -> Outcome {
+  removal() catch e { return :failed(e) }
   :removed
 }
 
 fn Store.remove_unless_held(self, generation: Generation) -> Outcome {
-  // Nothing is touched unless the exclusive lock was won.
-  claim before io.Folder.rename_new(_, _, _, _, _) { io.Folder.lock(shared: false) returned _ }
-  claim before io.Folder.remove_tree(_, _, _) { io.Folder.rename_new returned _ }
+  // It's only touched once the exclusive lock on that same folder has been won.
+  claim before io.Folder.rename_new(top, from, _, durable, _) {
+    identical(top, @top)
+      and from == folder_of(generation)
+      and durable
+      and any io.Folder.lock(folder, _, shared) returned _ {
+        not shared and was_opened_at(folder, @top, from)
+      }
+  }
+
+  claim before io.Folder.remove_tree(_, path, _) {
+    is_working_folder(path) and io.Folder.rename_new(to: path) returned _
+  }
+
+  // It's only kept if somebody has a lock on it.
+  claim if succeeds {
+    if result is :held {
+      io.Folder.lock failed io.Error { reason: :busy, .. }
+    } else {
+      result is :removed and io.Folder.remove_tree returned _
+    }
+  }
+
+  claim never uses files except [
+    files.read,
+    io.Folder.lock,
+    io.Folder.rename_new,
+    io.Folder.remove_tree,
+  ]
 
   folder = @top.subfolder(folder_of(generation))
   _lock = folder.lock(wait: 0s) catch io.Error { reason: :busy, .. } { return :held }
@@ -299,6 +373,18 @@ pub fn Store.readers(self) -> Map<Text, List<Holder>> {
 // Removes a working folder. A killed run may have renamed it without syncing, and a power cut must
 // not bring it back under its other name with files missing.
 fn Store.discard(self, working_folder: Str) {
+  proved require is_working_folder(working_folder)
+  claim before io.Folder.remove_tree(_, path, _) {
+    path == working_folder and io.Folder.sync(@top, shelf) returned _
+  }
+
+  claim if succeeds {
+    io.Folder.exists(@top, working_folder) returned false
+      or io.Folder.remove_tree(@top, working_folder) returned _
+  }
+
+  claim never uses files except [files.read, io.Folder.sync, io.Folder.remove_tree]
+
   if not @top.exists(working_folder) { return }
   @top.sync(shelf)
   @top.remove_tree(working_folder)
