@@ -35,8 +35,34 @@ data ClockTime {
   days_later: Int where 0 <= it <= 9,
 }
 
+// What a time such as 23:30 or 00:40+1 means, in minutes from the start of its row's date.
+spec fn written_minutes(text: [u8]) -> Int? {
+  has_days = text.size == 7 and text[5] == '+' and text[6].is_digit()
+  if not (text.size == 5 or has_days) or text[2] != ':' { return none }
+  if not (text[0].is_digit() and text[1].is_digit() and text[3].is_digit() and text[4].is_digit()) {
+    return none
+  }
+
+  hour = 10 * (text[0] - '0') + (text[1] - '0')
+  minute = 10 * (text[3] - '0') + (text[4] - '0')
+  days = if has_days { text[6] - '0' } else { 0 }
+  if hour < 24 and minute < 60 { 1440 * days + 60 * hour + minute } else { none }
+}
+
+// The minute that a date and a time stand for, or none if either isn't written properly.
+spec fn written_time(date: [u8], clock: [u8]) -> Int? {
+  1440 * time.epoch_day(try time.parsed_date(date)) + try written_minutes(clock)
+}
+
 // Reads a time such as 23:30, or 00:40+1 for one on the next day.
 fn parse_clock_time(text: Str) -> ClockTime? {
+  claim written_minutes(text)
+    == if result is some(found) {
+      1440 * found.days_later + 60 * found.hour + found.minute
+    } else {
+      none
+    }
+
   (clock, suffix) = text.cut('+')
   days = suffix else "0"
   if clock.size != 5 or clock[2] != ':' or days.size != 1 { return none }
@@ -67,9 +93,26 @@ data Row {
 
 Row is csv.Csv
 
+spec fn Row.is_well_formed(self) -> Bool {
+  not (@sailing.is_blank() or @boat.is_blank() or @from.is_blank() or @to.is_blank())
+    and written_time(@date, @departs) is some(departs)
+    and written_time(@date, @arrives) is some(arrives)
+    and departs < arrives
+}
+
+spec fn Row.describes(self, sailing: Sailing) -> Bool {
+  (sailing.name, sailing.boat) == (@sailing, @boat)
+    and (sailing.from, sailing.to) == (@from, @to)
+    and written_time(@date, @departs) == sailing.departs
+    and written_time(@date, @arrives) == sailing.arrives
+}
+
 data BadRow { reason: Text }
 
 fn Row.to_sailing(self, place: Place) -> Sailing {
+  claim succeeds == @is_well_formed()
+  claim if succeeds { @describes(result) and result.place == place }
+
   if @sailing.is_blank() { fail BadRow { reason: "a sailing has no name" } }
   if @boat.is_blank() or @from.is_blank() or @to.is_blank() {
     fail @bad("needs a boat and two ports")
