@@ -1,6 +1,7 @@
 // A sailing, and the CSV files that list them.
 import csv
 import time
+import ./sheets
 
 const minutes_per_day = 24 * 60
 
@@ -136,36 +137,36 @@ fn Row.to_sailing(self, place: Place) -> Sailing {
 
 fn Row.bad(self, reason: Str) -> BadRow { BadRow { reason: "{@sailing} {reason}" } }
 
-// Returns the sailings in a file, and adds a line to `problems` for each row that can't be read.
-pub fn parse(file: Str, text: Str, edit problems: List<Text>) -> List<Sailing> {
-  var sailings = List<Sailing>()
-  each_record<Row>(file, text, (row, place) => {
-    sailings.push(row.to_sailing(place)) catch e { problems.push("{place.text()}: {e.reason}") }
-  }) catch e {
-    problems.push("{file}: {e}")
+// The sailings in a file, and a line for each row that can't be read.
+pub data Listing { sailings: List<Sailing> = [], problems: List<Text> = [] }
+
+pub fn parse(file: Str, text: Str) -> Listing {
+  spec written = sheets.read<Row>(text)
+  claim result.problems.is_empty()
+    == (written.damage is none and every record in written.records { record.row.is_well_formed() })
+
+  // Unless there's a problem, each row has become one sailing.
+  claim if result.problems.is_empty() {
+    result.sailings.size == written.records.size
+      and every at, record in written.records { record.row.describes(result.sailings[at]) }
   }
 
-  sailings
-}
+  sheet = sheets.read<Row>(text)
+  var listing = Listing {}
+  for at, record in sheet.records {
+    invariant listing.problems.is_empty()
+      == every i in 0..at { sheet.records[i].row.is_well_formed() }
+    invariant if listing.problems.is_empty() {
+      listing.sailings.size == at
+        and every i in 0..at { sheet.records[i].row.describes(listing.sailings[i]) }
+    }
 
-pub data MissingColumns { names: List<Text> }
-
-pub MissingColumns is Shown {
-  fn text(self) -> Text {
-    "its first line doesn't name these columns: {@names.join(", ")}"
+    place = Place { file, line: record.line }
+    listing.sailings.push(record.row.to_sailing(place)) catch e {
+      listing.problems.push("{place.text()}: {e.reason}")
+    }
   }
-}
 
-// Calls `f` with each row of a CSV file, whose first line names the columns.
-pub fn each_record<T: csv.Csv + Owned>(file: Str, text: Str, f: fn(T, Place)) {
-  var reader = csv.named_reader(text, ',')
-
-  // Decoding a row would notice this too, but a lone sailing with no header leaves no row to
-  // decode.
-  missing = csv.column_names<T>().filter(name => not reader.names.has(name))
-  if not missing.is_empty() { fail MissingColumns { names: missing } }
-
-  while reader.next() {
-    f(reader.decode<T>(csv.RecordOptions { trim_cells: true }), Place { file, line: reader.line })
-  }
+  if sheet.damage is some(reason) { listing.problems.push("{file}: {reason}") }
+  listing
 }

@@ -1,9 +1,8 @@
 const header = "sailing,boat,date,from,departs,to,arrives\n"
 
 fn read_rows(rows: Str) -> (List<Sailing>, List<Text>) {
-  var problems = List<Text>()
-  sailings = parse("a.csv", "{header}{rows}", edit problems)
-  (sailings, problems)
+  listing = parse("a.csv", "{header}{rows}")
+  (listing.sailings, listing.problems)
 }
 
 fn one(date: Str, departs: Str, arrives: Str) -> Sailing {
@@ -74,16 +73,12 @@ test "a file that's cut off in a row is a problem" {
 }
 
 test "a missing column is a problem" {
-  var problems = List<Text>()
-  _ = parse("a.csv", "sailing,boat\nS1,Tern\n", edit problems)
-  expect problems
+  expect parse("a.csv", "sailing,boat\nS1,Tern\n").problems
     == ["a.csv: its first line doesn't name these columns: date, from, departs, to, arrives"]
 }
 
 test "a file with no header doesn't pass for one with no sailings" {
-  var problems = List<Text>()
-  _ = parse("a.csv", each("", "S1,Tern,2027-03-01,Aith,08:00,Brae,09:00\n"), edit problems)
-  expect problems.size == 1
+  expect parse("a.csv", each("", "S1,Tern,2027-03-01,Aith,08:00,Brae,09:00\n")).problems.size == 1
 }
 
 test "a damaged row is read or reported, and never skipped" (position: u8, byte: u8) {

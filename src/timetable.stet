@@ -1,7 +1,8 @@
 // A whole timetable: the fleet, and each boat's sailings from all of the files.
 import csv
 import ./boats { Fault }
-import ./sailings { Sailing }
+import ./sailings { Place, Sailing }
+import ./sheets
 
 pub const fleet_file = "fleet.csv"
 
@@ -28,7 +29,9 @@ pub fn check(fleet_text: Str, sources: [Source]) -> Timetable {
   reject_if_any(problems)
 
   for source in sources {
-    for sailing in take sailings.parse(source.name, source.text, edit problems) {
+    listing = sailings.parse(source.name, source.text)
+    problems.append(take listing.problems)
+    for sailing in take listing.sailings {
       edit boat = fleet.get(sailing.boat) else {
         problems.push("{sailing.text()} needs {sailing.boat}, which isn't in {fleet_file}")
         continue
@@ -84,7 +87,9 @@ FleetRow is csv.Csv
 
 fn parse_fleet(text: Str, edit problems: List<Text>) -> Map<Text, Boat> {
   var fleet = Map<Text, Boat>()
-  sailings.each_record<FleetRow>(fleet_file, text, (row, place) => {
+  sheet = sheets.read<FleetRow>(text)
+  for record in sheet.records {
+    (row, place) = (record.row, Place { file: fleet_file, line: record.line })
     if row.boat.is_blank() or row.starts_at.is_blank() {
       problems.push("{place.text()}: a boat needs a name and a port to start at")
     } else if fleet.has(row.boat) {
@@ -92,9 +97,8 @@ fn parse_fleet(text: Str, edit problems: List<Text>) -> Map<Text, Boat> {
     } else {
       fleet[row.boat] = Boat { name: row.boat, start: row.starts_at }
     }
-  }) catch e {
-    problems.push("{fleet_file}: {e}")
   }
 
+  if sheet.damage is some(reason) { problems.push("{fleet_file}: {reason}") }
   fleet
 }

@@ -61,6 +61,11 @@ test "a timetable needs a sailing, and a sound fleet" {
   ]
 }
 
+test "a fleet that's cut off is turned away, even if the boats that sail are in it" {
+  expect problems_in([night], "{two_boats}Auk")
+    == ["fleet.csv: a row has a different number of cells than the header, on line 4"]
+}
+
 // Each trip begins some hours after the boat's last one ended, so most of them are nearly right.
 data Trip {
   is_tern: Bool,
