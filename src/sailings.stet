@@ -82,7 +82,7 @@ fn ClockTime.on(self, day: time.DayNumber) -> Minute {
   (day + @days_later) * minutes_per_day + @hour * 60 + @minute
 }
 
-data Row {
+pub data Row {
   sailing: Text,
   boat: Text,
   date: Text,
@@ -92,7 +92,7 @@ data Row {
   arrives: Text,
 }
 
-Row is csv.Csv
+pub Row is csv.Csv
 
 spec fn Row.is_well_formed(self) -> Bool {
   not (@sailing.is_blank() or @boat.is_blank() or @from.is_blank() or @to.is_blank())
@@ -101,7 +101,7 @@ spec fn Row.is_well_formed(self) -> Bool {
     and departs < arrives
 }
 
-spec fn Row.describes(self, sailing: Sailing) -> Bool {
+pub spec fn Row.describes(self, sailing: Sailing) -> Bool {
   (sailing.name, sailing.boat) == (@sailing, @boat)
     and (sailing.from, sailing.to) == (@from, @to)
     and written_time(@date, @departs) == sailing.departs

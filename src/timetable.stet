@@ -1,8 +1,8 @@
 // A whole timetable: the fleet, and each boat's sailings from all of the files.
 import csv
 import ./boats { Fault }
-import ./sailings { Place, Sailing }
-import ./sheets
+import ./sailings { Listing, Place, Row, Sailing }
+import ./sheets { Record, Sheet }
 
 pub const fleet_file = "fleet.csv"
 
@@ -22,31 +22,150 @@ pub fn Timetable.summary(self) -> Text {
   "{count.with_noun("sailing", "sailings")}, {@fleet.size.with_noun("boat", "boats")}"
 }
 
+spec fn sailings_of(boat: Str, all: [Sailing]) -> List<Sailing> {
+  all.filter(sailing => sailing.boat == boat)
+}
+
+spec fn is_judged(row: Row, fleet: [Boat]) -> Bool {
+  any boat in fleet {
+    boat.name == row.boat and any sailing in boat.sailings { row.describes(sailing) }
+  }
+}
+
 // Reads the text of fleet.csv and of the files of sailings, and judges them together.
 pub fn check(fleet_text: Str, sources: [Source]) -> Timetable {
-  var problems = List<Text>()
-  var fleet = parse_fleet(fleet_text, edit problems)
-  reject_if_any(problems)
+  spec fleet_sheet = sheets.read<FleetRow>(fleet_text)
+  spec files = sources.map(source => sailings.parse(source.name, source.text))
+  spec written = files.flat_map(file => file.sailings)
 
-  for source in sources {
-    listing = sailings.parse(source.name, source.text)
-    problems.append(take listing.problems)
-    for sailing in take listing.sailings {
-      edit boat = fleet.get(sailing.boat) else {
-        problems.push("{sailing.text()} needs {sailing.boat}, which isn't in {fleet_file}")
-        continue
+  // It passes if, and only if, all can be read and each boat can make all that's written for it.
+  claim succeeds
+    == (is_sound_fleet(fleet_sheet)
+      and every file in files { file.problems.is_empty() }
+      and written.size > 0
+      and every sailing in written {
+        any record in fleet_sheet.records { record.row.boat == sailing.boat }
       }
+      and every record in fleet_sheet.records {
+        boats.can_sail(record.row.starts_at, sailings_of(record.row.boat, written))
+      })
 
-      boat.sailings.push(sailing)
+  // No row escapes. Each is among the sailings of the boat that it names, as it was written.
+  claim if succeeds {
+    every source in sources {
+      if sheets.read<Row>(source.text) returns sheet {
+        sheet.damage is none
+          and every record in sheet.records { is_judged(record.row, result.fleet) }
+      }
     }
   }
+
+  var fleet = parse_fleet(fleet_text)
+  problems = assign_all(sources.map(source => sailings.parse(source.name, source.text)), edit fleet)
 
   // With rows missing, sound sailings would be blamed for the gaps.
   reject_if_any(problems)
 
+  prove every name, boat in fleet {
+    boat.name == name and boat.sailings == sailings_of(name, written)
+  }
+
+  prove every sailing in written {
+    fleet.get(sailing.boat) is some(boat) and boat.sailings.has(sailing)
+  }
+
+  prove if written.size > 0 {
+    fleet.get(written[0].boat) is some(boat) and boat.sailings.size > 0
+  }
+
+  prove every file in files {
+    every sailing in file.sailings { written.has(sailing) }
+  }
+
   // This is what a drop looks like before it has arrived, and it would blank every sign.
   if fleet.all((_, boat) => boat.sailings.is_empty()) { reject_if_any(["there are no sailings"]) }
-  judge(fleet.values())
+  listed = fleet.values()
+  prove every record in fleet_sheet.records {
+    any boat in listed {
+      boat.start == record.row.starts_at and boat.sailings == sailings_of(record.row.boat, written)
+    }
+  } by {
+    prove fleet.get(record.row.boat) is some(found) and listed.has(found)
+  }
+
+  prove every sailing in written {
+    any boat in listed { boat.name == sailing.boat and boat.sailings.has(sailing) }
+  } by {
+    prove fleet.get(sailing.boat) is some(found) and listed.has(found)
+  }
+
+  prove every at, source in sources {
+    if sheets.read<Row>(source.text) returns sheet {
+      sheet.damage is none and every record in sheet.records { is_judged(record.row, listed) }
+    }
+  } by {
+    prove files[at].problems.is_empty()
+    prove if sheets.read<Row>(source.text) returns sheet {
+      sheet.records.size == files[at].sailings.size and every i, record in sheet.records {
+        record.row.describes(files[at].sailings[i]) and written.has(files[at].sailings[i])
+      }
+    }
+  }
+
+  judge(listed)
+}
+
+// The boats are the same as before, and each has been given those of `added` that name it.
+spec fn has_gained(fleet: Map<Text, Boat>, before: Map<Text, Boat>, added: [Sailing]) -> Bool {
+  every name: Text { fleet.has(name) == before.has(name) } and every name, boat in fleet {
+    before.get(name) is some(earlier)
+      and (boat.name, boat.start) == (earlier.name, earlier.start)
+      and boat.sailings == earlier.sailings + sailings_of(name, added)
+  }
+}
+
+// Gives each sailing to its boat. Returns the files' problems, and one for each unknown boat.
+fn assign_all(take files: List<Listing>, edit fleet: Map<Text, Boat>) -> List<Text> {
+  spec written = (old files).flat_map(file => file.sailings)
+  claim has_gained(fleet, old fleet, written)
+  claim result.is_empty()
+    == (every file in old files { file.problems.is_empty() }
+      and every sailing in written { (old fleet).has(sailing.boat) })
+
+  var problems = List<Text>()
+  for at, file in take files {
+    spec done = (old files)[..at]
+
+    invariant has_gained(fleet, old fleet, done.flat_map(each => each.sailings))
+    invariant problems.is_empty()
+      == (every each in done { each.problems.is_empty() }
+        and every sailing in done.flat_map(each => each.sailings) { (old fleet).has(sailing.boat) })
+
+    problems.append(take file.problems)
+    problems.append(assign(take file.sailings, edit fleet))
+  }
+
+  problems
+}
+
+fn assign(take listed: List<Sailing>, edit fleet: Map<Text, Boat>) -> List<Text> {
+  claim has_gained(fleet, old fleet, old listed)
+  claim result.is_empty() == every sailing in old listed { (old fleet).has(sailing.boat) }
+
+  var problems = List<Text>()
+  for at, sailing in take listed {
+    invariant has_gained(fleet, old fleet, (old listed)[..at])
+    invariant problems.is_empty() == every i in 0..at { (old fleet).has((old listed)[i].boat) }
+
+    edit boat = fleet.get(sailing.boat) else {
+      problems.push("{sailing.text()} needs {sailing.boat}, which isn't in {fleet_file}")
+      continue
+    }
+
+    boat.sailings.push(sailing)
+  }
+
+  problems
 }
 
 fn reject_if_any(problems: [Text]) {
@@ -85,10 +204,42 @@ data FleetRow { boat: Text, starts_at: Text }
 
 FleetRow is csv.Csv
 
-fn parse_fleet(text: Str, edit problems: List<Text>) -> Map<Text, Boat> {
-  var fleet = Map<Text, Boat>()
+// Each boat is listed once, with a name and a port.
+spec fn are_sound_boats(records: [Record<FleetRow>]) -> Bool {
+  every j, record in records {
+    not record.row.boat.is_blank()
+      and not record.row.starts_at.is_blank()
+      and every i in 0..j { records[i].row.boat != record.row.boat }
+  }
+}
+
+spec fn is_sound_fleet(sheet: Sheet<FleetRow>) -> Bool {
+  sheet.damage is none and are_sound_boats(sheet.records)
+}
+
+// The fleet has these boats and no others, at their own ports and with no sailings yet.
+spec fn is_fleet_of(fleet: Map<Text, Boat>, records: [Record<FleetRow>]) -> Bool {
+  every name, _ in fleet {
+    any record in records { record.row.boat == name }
+  }
+    and every record in records {
+      fleet.get(record.row.boat) is some(boat)
+        and (boat.name, boat.start) == (record.row.boat, record.row.starts_at)
+        and boat.sailings.is_empty()
+    }
+}
+
+fn parse_fleet(text: Str) -> Map<Text, Boat> {
+  spec written = sheets.read<FleetRow>(text)
+  claim succeeds == is_sound_fleet(written)
+  claim if succeeds { is_fleet_of(result, written.records) }
+
   sheet = sheets.read<FleetRow>(text)
-  for record in sheet.records {
+  var fleet = Map<Text, Boat>(), problems = List<Text>()
+  for at, record in sheet.records {
+    invariant problems.is_empty() == are_sound_boats(sheet.records[..at])
+    invariant if problems.is_empty() { is_fleet_of(fleet, sheet.records[..at]) }
+
     (row, place) = (record.row, Place { file: fleet_file, line: record.line })
     if row.boat.is_blank() or row.starts_at.is_blank() {
       problems.push("{place.text()}: a boat needs a name and a port to start at")
@@ -100,5 +251,6 @@ fn parse_fleet(text: Str, edit problems: List<Text>) -> Map<Text, Boat> {
   }
 
   if sheet.damage is some(reason) { problems.push("{fleet_file}: {reason}") }
+  reject_if_any(problems)
   fleet
 }
