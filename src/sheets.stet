@@ -58,8 +58,6 @@ fn read_into<T: csv.Csv + Owned>(text: Str, edit records: List<Record<T>>) {
   if not missing.is_empty() { fail MissingColumns { names: missing } }
 
   while reader.next() {
-    invariant reader.separator_byte() == ',' and not reader.is_exact()
-    invariant are_rows_of(records, text)
     invariant csv.table_of(reader.remaining(), ',')
       == table_in(text)[min(records.size + 1, table_in(text).size)..]
 

@@ -61,58 +61,18 @@ pub fn check(fleet_text: Str, sources: [Source]) -> Timetable {
   }
 
   var fleet = parse_fleet(fleet_text)
+  spec idle_fleet = fleet
   problems = assign_all(sources.map(source => sailings.parse(source.name, source.text)), edit fleet)
 
   // With rows missing, sound sailings would be blamed for the gaps.
   reject_if_any(problems)
 
-  prove every name, boat in fleet {
-    boat.name == name and boat.sailings == sailings_of(name, written)
-  }
-
-  prove every sailing in written {
-    fleet.get(sailing.boat) is some(boat) and boat.sailings.has(sailing)
-  }
-
-  prove if written.size > 0 {
-    fleet.get(written[0].boat) is some(boat) and boat.sailings.size > 0
-  }
-
-  prove every file in files {
-    every sailing in file.sailings { written.has(sailing) }
-  }
+  proof each_boat_has_its_own(fleet, idle_fleet, fleet_sheet.records, written)
+  proof each_row_is_judged(sources, files, fleet.values())
 
   // This is what a drop looks like before it has arrived, and it would blank every sign.
   if fleet.all((_, boat) => boat.sailings.is_empty()) { reject_if_any(["there are no sailings"]) }
-  listed = fleet.values()
-  prove every record in fleet_sheet.records {
-    any boat in listed {
-      boat.start == record.row.starts_at and boat.sailings == sailings_of(record.row.boat, written)
-    }
-  } by {
-    prove fleet.get(record.row.boat) is some(found) and listed.has(found)
-  }
-
-  prove every sailing in written {
-    any boat in listed { boat.name == sailing.boat and boat.sailings.has(sailing) }
-  } by {
-    prove fleet.get(sailing.boat) is some(found) and listed.has(found)
-  }
-
-  prove every at, source in sources {
-    if sheets.read<Row>(source.text) returns sheet {
-      sheet.damage is none and every record in sheet.records { is_judged(record.row, listed) }
-    }
-  } by {
-    prove files[at].problems.is_empty()
-    prove if sheets.read<Row>(source.text) returns sheet {
-      sheet.records.size == files[at].sailings.size and every i, record in sheet.records {
-        record.row.describes(files[at].sailings[i]) and written.has(files[at].sailings[i])
-      }
-    }
-  }
-
-  judge(listed)
+  judge(fleet.values())
 }
 
 // The boats are the same as before, and each has been given those of `added` that name it.
@@ -253,4 +213,63 @@ fn parse_fleet(text: Str) -> Map<Text, Boat> {
   if sheet.damage is some(reason) { problems.push("{fleet_file}: {reason}") }
   reject_if_any(problems)
   fleet
+}
+
+// A fleet that began with no sailings, and gained these, has each one under its own boat.
+proof fn each_boat_has_its_own(
+  fleet: Map<Text, Boat>,
+  idle_fleet: Map<Text, Boat>,
+  records: [Record<FleetRow>],
+  written: [Sailing],
+) {
+  require is_fleet_of(idle_fleet, records), has_gained(fleet, idle_fleet, written)
+  require every sailing in written { idle_fleet.has(sailing.boat) }
+  claim every name, boat in fleet {
+    boat.name == name and boat.sailings == sailings_of(name, written)
+  }
+
+  claim every sailing in written {
+    fleet.get(sailing.boat) is some(boat) and boat.sailings.has(sailing)
+  }
+
+  claim if written.size > 0 {
+    fleet.get(written[0].boat) is some(boat) and boat.sailings.size > 0
+  }
+
+  claim every record in records {
+    any boat in fleet.values() {
+      boat.start == record.row.starts_at and boat.sailings == sailings_of(record.row.boat, written)
+    }
+  } by {
+    prove fleet.get(record.row.boat) is some(found) and fleet.values().has(found)
+  }
+
+  claim every sailing in written { is_in_fleet(sailing, fleet.values()) } by {
+    prove fleet.get(sailing.boat) is some(found) and fleet.values().has(found)
+  }
+}
+
+spec fn is_in_fleet(sailing: Sailing, fleet: [Boat]) -> Bool {
+  any boat in fleet { boat.name == sailing.boat and boat.sailings.has(sailing) }
+}
+
+// With no problems, the files' sailings stand for all of their rows.
+proof fn each_row_is_judged(sources: [Source], files: [Listing], fleet: [Boat]) {
+  require every source in sources { sailings.parse(source.name, source.text) returns _ }
+  require files == sources.map(source => sailings.parse(source.name, source.text))
+  require every file in files { file.problems.is_empty() }
+  require every sailing in files.flat_map(file => file.sailings) { is_in_fleet(sailing, fleet) }
+  claim every at, source in sources {
+    if sheets.read<Row>(source.text) returns sheet {
+      sheet.damage is none and every record in sheet.records { is_judged(record.row, fleet) }
+    }
+  } by {
+    prove files[at].problems.is_empty()
+    prove every sailing in files[at].sailings { files.flat_map(file => file.sailings).has(sailing) }
+    prove if sheets.read<Row>(source.text) returns sheet {
+      sheet.records.size == files[at].sailings.size and every i, record in sheet.records {
+        record.row.describes(files[at].sailings[i]) and is_in_fleet(files[at].sailings[i], fleet)
+      }
+    }
+  }
 }
