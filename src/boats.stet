@@ -38,9 +38,29 @@ pub spec fn can_sail(start: Str, sailings: [Sailing]) -> Bool {
   never_overlap(sailings) and every sailing in sailings { is_waiting_for(sailing, start, sailings) }
 }
 
+// The fault is about sailings that are listed, and what it says of them is so.
+spec fn is_real(fault: Fault, start: Str, sailings: [Sailing]) -> Bool {
+  match fault {
+    :in_two_places(first, second) =>
+      sailings.has(first) and sailings.has(second) and is_at_sea(first, second.departs)
+    :never_reached(sailing, none) => sailings.has(sailing)
+      and sailing.from != start
+      and every other in sailings { other.departs >= sailing.departs }
+    :never_reached(sailing, some(inbound)) => sailings.has(sailing)
+      and sailings.has(inbound)
+      and inbound.arrives <= sailing.departs
+      and inbound.to != sailing.from
+      and every other in sailings {
+        other.departs >= sailing.departs or other.arrives <= inbound.arrives
+      }
+  }
+}
+
 // Returns what's wrong with the sailings of a boat that begins at the port `start`.
 pub fn faults(start: Str, sailings: [Sailing]) -> List<Fault> {
   claim result.is_empty() == can_sail(start, sailings)
+
+  claim every fault in result { is_real(fault, start, sailings) }
 
   // Passengers at two piers are never promised the same boat for the same minute.
   claim if result.is_empty() {
@@ -56,6 +76,7 @@ pub fn faults(start: Str, sailings: [Sailing]) -> List<Fault> {
   in_order = sailings.sorted_by(sailing => sailing.departs)
   proof order_is_ignored(start, in_order, sailings)
   proof chain_is_the_rule(start, in_order)
+  proof permutation_has_same_items(in_order, sailings)
   faults_in_order(start, in_order)
 }
 
@@ -74,7 +95,9 @@ spec fn follows_on(start: Str, sailings: [Sailing], at: Int) -> Bool {
 }
 
 fn faults_in_order(start: Str, sailings: [Sailing]) -> List<Fault> {
+  proved require is_in_order(sailings)
   claim result.is_empty() == every at in 0..sailings.size { follows_on(start, sailings, at) }
+  claim every fault in result { is_real(fault, start, sailings) }
 
   var found = List<Fault>()
 
@@ -87,6 +110,12 @@ fn faults_in_order(start: Str, sailings: [Sailing]) -> List<Fault> {
       index < at and (index == at - 1 or not found.is_empty())
     } else {
       at == 0
+    }
+
+    // The sailing that gets the blame with this one is the last to arrive of all before it.
+    invariant every fault in found { is_real(fault, start, sailings) }
+    invariant if latest is some(index) {
+      every i in 0..at { sailings[i].arrives <= sailings[index].arrives }
     }
 
     if latest is some(index) {

@@ -7,6 +7,23 @@ const sailings_folder = "sailings"
 // Judges the timetable in a folder. Every file below sailings/ is read as sailings, whatever its
 // name, so that a reader can't find one there that wasn't checked.
 pub fn check(folder: io.Folder) -> Timetable {
+  // What's judged is this folder's fleet.csv, and every file that it has below sailings/.
+  claim before timetable.check(fleet_text, sources) {
+    was_read(folder, "fleet.csv", fleet_text)
+      and every source in sources { was_read(folder, source.name, source.text) }
+      and any contents(listed) returned entries {
+        identical(listed, folder) and every entry in entries {
+          if entry.stat.kind is :file and entry.name.starts_with("sailings/") {
+            any source in sources { source.name == entry.name }
+          }
+        }
+      }
+  }
+
+  claim if succeeds {
+    any timetable.check(_, _) returned checked { identical(checked, result) }
+  }
+
   files = contents(folder).filter(entry => entry.stat.kind is :file).map(entry => entry.name)
   if not files.has(timetable.fleet_file) {
     fail Rejected { problems: ["there is no {timetable.fleet_file}"] }
@@ -18,6 +35,12 @@ pub fn check(folder: io.Folder) -> Timetable {
   timetable.check(read_text(folder, timetable.fleet_file), sources)
 }
 
+spec fn was_read(folder: io.Folder, name: Str, text: Str) -> Bool {
+  any io.Folder.read(parent, path, _) returned bytes {
+    identical(parent, folder) and path == name and bytes == text.bytes
+  }
+}
+
 fn read_text(folder: io.Folder, name: Str) -> Text {
   folder.read(name).into_text() else fail Rejected { problems: ["{name} isn't UTF-8 text"] }
 }
@@ -25,8 +48,25 @@ fn read_text(folder: io.Folder, name: Str) -> Text {
 // Copies all that's below `from` into the empty folder `to`, as read-only files, and syncs nothing.
 // A copy of a folder that's still being written could be part of one timetable and part of another.
 pub fn copy_all(from: io.Folder, to: io.Folder) {
+  // Every file is saved, and nothing is written anywhere but in `to`.
+  claim if succeeds {
+    any contents(listed) returned entries {
+      identical(listed, from) and every entry in entries {
+        entry.stat.kind is :folder or io.Folder.save_with(to, entry.name) returned _
+      }
+    }
+  }
+
+  claim before io.Folder.save_with(folder, _, _, _, _) { identical(folder, to) }
+  claim before io.Folder.make_folders(folder, _, _, _) { identical(folder, to) }
+  claim never uses files except [files.read, io.Folder.make_folders, io.Folder.save_with]
+
   before = contents(from)
-  for entry in before {
+  for at, entry in before {
+    invariant every done in before[..at] {
+      done.stat.kind is :folder or io.Folder.save_with(to, done.name) returned _
+    }
+
     if entry.stat.kind is :folder {
       to.make_folders(entry.name, durable: false)
     } else {
@@ -48,6 +88,11 @@ pub fn copy_all(from: io.Folder, to: io.Folder) {
 // Lists all that's below a folder. A link is refused, as what it leads to could change under a
 // reader.
 fn contents(folder: io.Folder) -> List<io.Entry> {
+  claim if succeeds {
+    io.Folder.walk(folder, "") returned result
+      and every entry in result { entry.stat.kind is :file | :folder }
+  }
+
   entries = folder.walk(enter: _ => true)
   problems = entries
     .filter(entry => entry.stat.kind is not :file | :folder)

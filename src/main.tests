@@ -6,8 +6,8 @@ import sim
 import tasks
 import ./generations
 import server/scenarios {
-  CommandResult, check_concurrent, main_host, power_loss, read_file, remove_file, run_command,
-  start_command, wait, write_file,
+  CommandResult, check_concurrent, main_host, power_loss, read_file, read_file_bytes, remove_file,
+  run_command, start_command, wait, write_file,
 }
 
 const header = "sailing,boat,date,from,departs,to,arrives\n"
@@ -107,6 +107,18 @@ test "publish makes a copy live, and leaves the last generation as it was" with 
     expect timetable_in("store/generations/000001") == timetable_in("a")
     expect read_file("store/generations/000001/notices/fog.txt") == "Expect delays."
     expect run_command("status store").stdout == "000001 spare\n000002-after-000001 live\n"
+  })
+}
+
+test "files of any size are copied exactly, and so are empty folders" with scenarios {
+  with_drops(() => {
+    bytes = List.filled_by(each(0, 1, 300_001), at => u8(at % 251))
+    write_file("a/maps/sound.png", bytes)
+    main_host().run_function(() => io.make_folders("a/notices"))
+    publish_each(["a"])
+    power_loss()
+    expect read_file_bytes("store/generations/000001/maps/sound.png") == bytes
+    expect names_in("store/current") == ["fleet.csv", "maps", "notices", "sailings"]
   })
 }
 
