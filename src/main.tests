@@ -192,10 +192,10 @@ const most_operations = 220
 
 // Runs a command, and pauses it before one of its file operations to do something else. A test
 // that calls this is run for each operation in turn.
-fn interrupt(arguments: Str, meanwhile: concurrent fn()) -> CommandResult {
+fn interrupt(arguments: Str, at_most: Duration = 1m, meanwhile: concurrent fn()) -> CommandResult {
   operation = each(1..=most_operations)
   (outcome, pause) =
-    sim.pause_at_file_operation(operation, 1m, () => run_command(arguments), _ => meanwhile())
+    sim.pause_at_file_operation(operation, at_most, () => run_command(arguments), _ => meanwhile())
   if operation == most_operations { expect pause is none }  // So no operation was left out.
   outcome
 }
@@ -497,6 +497,27 @@ test "a reader and a cleanup may both be halfway" with scenarios {
     publish_each(["a"])
     (running, _) = simulate(only: [], () => tasks.all(start_reader, replace_and_clean_up))
     expect_pinned(running, Exec.calls[0][1])
+  })
+}
+
+test "a lock that's won at any step of a cleanup keeps its generation whole" with scenarios {
+  with_drops(() => {
+    publish_each(["a", "b", "c", "d"])
+
+    // This plays a reader that read the link long ago.
+    outcome = interrupt("cleanup store", at_most: 1s, () => {
+      main_host().run_function(() => {
+        _lock = io.lock("store/generations/000001/", wait: 0s, shared: true) catch e {
+          expect e.reason is :busy | :missing
+          return
+        }
+
+        wait(10s)  // The cleanup carries on meanwhile.
+        expect timetable_in("store/generations/000001") == timetable_in("a")
+      })
+    })
+
+    expect outcome.exit_code == 0
   })
 }
 
