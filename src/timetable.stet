@@ -72,7 +72,16 @@ pub fn check(fleet_text: Str, sources: [Source]) -> Timetable {
 
   // This is what a drop looks like before it has arrived, and it would blank every sign.
   if fleet.all((_, boat) => boat.sailings.is_empty()) { reject_if_any(["there are no sailings"]) }
-  judge(fleet.values())
+  judge(into_boats(fleet))
+}
+
+// `values` would copy every sailing.
+fn into_boats(take fleet: Map<Text, Boat>) -> List<Boat> {
+  claim result == (old fleet).values()
+
+  var all = List<Boat>()
+  for (_, boat) in take fleet.into_list() { all.push(boat) }
+  all
 }
 
 // The boats are the same as before, and each has been given those of `added` that name it.
