@@ -180,6 +180,15 @@ test "whatever interrupts the first publish, nothing is live or all of it is" wi
   })
 }
 
+test "a publish survives a power cut, whatever an interrupted first one left" with scenarios {
+  with_drops(() => {
+    _ = simulate(() => run_command("publish store a"))
+    publish_each(["b"])
+    power_loss()
+    expect is_live("b")
+  })
+}
+
 test "a bad timetable never goes live, whatever fails" with scenarios {
   with_drops(() => {
     publish_each(["a"])
@@ -338,6 +347,25 @@ test "cleanup removes nothing if the link has gone" with scenarios {
     main_host().run_function(() => io.remove("store/current"))
     expect run_command("cleanup store") == refusal("nothing has been published in store")
     expect names_in("store/generations").size == 2
+  })
+}
+
+test "no command acts on a link that leads anywhere but to a generation" with scenarios {
+  with_drops(() => {
+    publish_each(["a", "b", "c", "d"])
+    main_host().run_function(() => {
+      io.remove("store/current")
+      target: Path = each("../a", "generations/.incoming", "generations/000001/sailings")
+      file_details.make_symlink(target, "store/current")
+    })
+
+    refused = refusal("store/current isn't a link to a generation")
+    for command in ["publish store e", "rollback store", "cleanup store"] {
+      expect run_command(command) == refused
+    }
+
+    expect run_command("read store sign") == CommandResult { ..refused, exit_code: 125 }
+    expect names_in("store/generations").size == 4
   })
 }
 
