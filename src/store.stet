@@ -224,7 +224,10 @@ pub fn Store.roll_back(self) -> Generation {
 
 fn Store.make_live(self, generation: Generation) {
   // The link is never missing. One rename replaces it with a link to this generation.
-  claim before io.Folder.remove(_, path, _) { path == new_link and io.Folder.rename never called }
+  claim before io.Folder.remove(top, path, _) {
+    identical(top, @top) and path == new_link and io.Folder.rename never called
+  }
+
   claim before io.Folder.rename(top, from, to, durable, into) {
     identical(top, @top)
       and from == new_link
@@ -270,7 +273,7 @@ pub fn Store.clean_up(self) -> List<(Text, Outcome)> {
   // a generation that's about to be removed.
   claim before Store.remove_unless_held(_, _) { io.Folder.sync(@top, "") returned _ }
 
-  claim before io.Folder.remove(_, path, _) { path == new_link }
+  claim before io.Folder.remove(top, path, _) { identical(top, @top) and path == new_link }
   claim never uses files except [
     files.read,
     io.Folder.sync,
@@ -319,17 +322,18 @@ fn attempt(removal: fn() fails io.Error) -> Outcome {
 
 fn Store.remove_unless_held(self, generation: Generation) -> Outcome {
   // It's only touched once the exclusive lock on that same folder has been won.
-  claim before io.Folder.rename_new(top, from, _, durable, _) {
+  claim before io.Folder.rename_new(top, from, _, durable, into) {
     identical(top, @top)
       and from == folder_of(generation)
       and durable
+      and into is none
       and any io.Folder.lock(folder, _, shared) returned _ {
         not shared and was_opened_at(folder, @top, from)
       }
   }
 
-  claim before io.Folder.remove_tree(_, path, _) {
-    is_working_folder(path) and io.Folder.rename_new(to: path) returned _
+  claim before io.Folder.remove_tree(top, path, _) {
+    identical(top, @top) and is_working_folder(path) and io.Folder.rename_new(to: path) returned _
   }
 
   // It's only kept if somebody has a lock on it.
@@ -374,8 +378,8 @@ pub fn Store.readers(self) -> Map<Text, List<Holder>> {
 // not bring it back under its other name with files missing.
 fn Store.discard(self, working_folder: Str) {
   proved require is_working_folder(working_folder)
-  claim before io.Folder.remove_tree(_, path, _) {
-    path == working_folder and io.Folder.sync(@top, shelf) returned _
+  claim before io.Folder.remove_tree(top, path, _) {
+    identical(top, @top) and path == working_folder and io.Folder.sync(@top, shelf) returned _
   }
 
   claim if succeeds {
@@ -401,9 +405,12 @@ pub fn pin(path: Path) -> Pin {
   // The path is that of a generation that the link led to, and both locks are on that generation.
   claim if succeeds {
     any live_in(top) returned some(generation) {
-      any io.real_path(asked) returned real_top {
-        identical(asked, path) and result.path == "{real_top}/{folder_of(generation)}"
+      any io.Folder.open_to_read(asked) returned opened {
+        identical(asked, path) and identical(opened, top)
       }
+        and any io.real_path(asked) returned real_top {
+          identical(asked, path) and result.path == "{real_top}/{folder_of(generation)}"
+        }
         and is_held_by(top, generation, result.kept)
         and is_held_by(top, generation, result.lent)
     }
