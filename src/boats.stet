@@ -76,7 +76,6 @@ pub fn faults(start: Str, sailings: [Sailing]) -> List<Fault> {
   in_order = sailings.sorted_by(sailing => sailing.departs)
   proof order_is_ignored(start, in_order, sailings)
   proof chain_is_the_rule(start, in_order)
-  proof permutation_has_same_items(in_order, sailings)
   faults_in_order(start, in_order)
 }
 

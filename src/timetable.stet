@@ -249,13 +249,9 @@ proof fn each_boat_has_its_own(
     any boat in fleet.values() {
       boat.start == record.row.starts_at and boat.sailings == sailings_of(record.row.boat, written)
     }
-  } by {
-    prove fleet.get(record.row.boat) is some(found) and fleet.values().has(found)
   }
 
-  claim every sailing in written { is_in_fleet(sailing, fleet.values()) } by {
-    prove fleet.get(sailing.boat) is some(found) and fleet.values().has(found)
-  }
+  claim every sailing in written { is_in_fleet(sailing, fleet.values()) }
 }
 
 spec fn is_in_fleet(sailing: Sailing, fleet: [Boat]) -> Bool {
@@ -273,12 +269,6 @@ proof fn each_row_is_judged(sources: [Source], files: [Listing], fleet: [Boat]) 
       sheet.damage is none and every record in sheet.records { is_judged(record.row, fleet) }
     }
   } by {
-    prove files[at].problems.is_empty()
     prove every sailing in files[at].sailings { files.flat_map(file => file.sailings).has(sailing) }
-    prove if sheets.read<Row>(source.text) returns sheet {
-      sheet.records.size == files[at].sailings.size and every i, record in sheet.records {
-        record.row.describes(files[at].sailings[i]) and is_in_fleet(files[at].sailings[i], fleet)
-      }
-    }
   }
 }
