@@ -20,11 +20,12 @@
 - Rows that can't be read are reported first. Boats are judged once there are none.
 - A folder that's seen to change while it's being copied is turned away. One that's half written and standing still can't be told from a finished one, so publish only when the drop is complete.
 - Published files are read-only, and otherwise follow the publisher's umask. A reader needs only to read the store.
-- Each publish makes a generation, even if nothing has changed. To undo a rollback, publish the withdrawn generation's folder.
+- Each publish makes a generation, even if nothing has changed. To undo a rollback, publish the withdrawn generation's folder. That fails if a cleanup gets to it first.
 - A rollback checks its target again, and refuses one that no longer passes.
 - After a kill, or a message that a generation "may be live", look at `status` before repeating a rollback, since each one goes a step further back.
 - Publish, rollback, cleanup and status wait their turn. A reader never waits for them, but does wait while some other program has an exclusive lock on the live generation.
 - Cleanup exits with 0 when it has to keep a generation. It removes what killed runs have left, and nothing that it doesn't recognize. With no `current` link, it removes nothing.
+- Cleanup recognizes things by name. Those are a link called `.current.new`, and in generations/, `.incoming`, a generation's name, and such a name after `.old-`. A generation's name is a number of six digits or more, which may be followed by `-after-` and a lower one. So a folder of your own called `generations/20270106` would be taken for a generation.
 - Cleanup names the wrapper, its command and any process that has inherited the lock. Of another user's reader, anyone but root sees only the wrapper.
 - A reader's command has the lock as descriptor 10, so a process that it leaves running keeps the generation too, unless that descriptor is closed or unlocked. The wrapper has a lock of its own until the command ends, so a command that waits to make descriptor 10 exclusive waits forever. It doesn't inherit descriptors 3 to 9, or variables whose names begin with `STET_`.
 - The wrapper passes on TERM, HUP, USR1 and USR2. It passes on INT and QUIT unless its input or its errors are a terminal, which sends those to the command itself. If the wrapper is killed, so is its command.
