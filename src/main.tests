@@ -229,6 +229,35 @@ test "a drop that's rewritten during a publish never goes live as a mixture" wit
   })
 }
 
+// Writes over a file and puts its time back, as `cp -p` does from an archive with fixed times.
+fn rewrite_with_same_time(path: Path, text: Str) {
+  modified = io.stat(path)?.modified else panic("it exists")
+  io.open_to_write(path).write_at(0, text)
+  file_details.set_times(path, modified, modified)
+}
+
+test "a rewrite that keeps each file's size and time doesn't go live in part" with scenarios {
+  with_drops(() => {
+    publish_each(["a"])
+    before = timetable_in("b")
+    outcome = interrupt("publish store b", () => {
+      main_host().run_function(() => {
+        files: List<Path> = ["b/sailings/out.csv", "b/sailings/back.csv"]
+        for file in files {
+          rewrite_with_same_time(file, io.read_text(file).replace("1,b", "2,b"))
+        }
+      })
+    })
+
+    if outcome.exit_code == 0 {
+      expect is_live("b") or timetable_in("store/current") == before
+    } else {
+      expect outcome == rejection("b changed while it was being copied")
+      expect is_live("a")
+    }
+  })
+}
+
 fn refusal(reason: Str) -> CommandResult {
   CommandResult { exit_code: 1, stderr: "ferry: {reason}\n" }
 }
