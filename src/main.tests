@@ -258,6 +258,56 @@ test "a rewrite that keeps each file's size and time doesn't go live in part" wi
   })
 }
 
+type Change = overwrite | replace | lengthen | shorten | rename | remove
+
+// The first two leave the file's size and time as they were.
+fn Change.make(self, file: Path) {
+  text = io.read_text(file)
+  match self {
+    :overwrite => rewrite_with_same_time(file, text.upper_ascii())
+    :replace => {
+      file_details.copy_with_times(file, "{file}.new")
+      rewrite_with_same_time("{file}.new", text.upper_ascii())
+      io.rename("{file}.new", file)
+    }
+    :lengthen => io.open_to_write(file).add("Sorry.")
+    :shorten => io.open_to_write(file).resize(3)
+    :rename => io.rename(file, "{file}.old")
+    :remove => io.remove(file)
+  }
+}
+
+// Returns the name of all that's below a folder, with the bytes of each file.
+fn tree_in(folder: Path) -> List<(Text, List<u8>?)> {
+  main_host().run_function(() => {
+    io
+      .walk(folder, _ => true)
+      .map(entry => (entry.name, if entry.stat.kind is :file { io.read(entry.path) } else { none }))
+  })
+}
+
+test "however a drop changes, what goes live is all that it had at one moment" with scenarios {
+  set_time_limit(120s)
+  with_drops(() => {
+    notices: List<Path> = ["b/fog.txt", "b/tides.txt"]
+    for file in notices { write_file(file.display(), "Expect delays.") }
+    before = tree_in("b")
+    change = each(Change.all)
+    outcome = interrupt("publish store b", () => {
+      main_host().run_function(() => {
+        for file in notices { change.make(file) }
+      })
+    })
+
+    if outcome.exit_code == 0 {
+      expect [before, tree_in("b")].has(tree_in("store/current"))
+    } else {
+      expect outcome == rejection("b changed while it was being copied")
+      expect names_in("store") == ["generations"] and names_in("store/generations") == []
+    }
+  })
+}
+
 fn refusal(reason: Str) -> CommandResult {
   CommandResult { exit_code: 1, stderr: "ferry: {reason}\n" }
 }
