@@ -18,7 +18,7 @@
 - Names of boats and ports have to match exactly, apart from spaces around them. Every boat has to be in fleet.csv, once. Sailings' names needn't be unique.
 - A timetable with no sailings is turned away, and so is one that has a link, a pipe or a device in it, or CSV that isn't UTF-8.
 - Rows that can't be read are reported first. Boats are judged once there are none.
-- A folder that's seen to change while it's being copied is turned away. One that's half written and standing still can't be told from a finished one, so publish only when the drop is complete.
+- A folder that changes while it's being copied is turned away, even if its files keep their sizes and times. One that's half written and standing still can't be told from a finished one, so publish only when the drop is complete.
 - Published files are read-only, and otherwise follow the publisher's umask. A reader needs only to read the store.
 - Each publish makes a generation, even if nothing has changed. To undo a rollback, publish the withdrawn generation's folder. That fails if a cleanup gets to it first.
 - A rollback checks its target again, and refuses one that no longer passes.

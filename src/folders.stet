@@ -48,22 +48,37 @@ fn read_text(folder: io.Folder, name: Str) -> Text {
 // Copies all that's below `from` into the empty folder `to`, as read-only files, and syncs nothing.
 // A copy of a folder that's still being written could be part of one timetable and part of another.
 pub fn copy_all(from: io.Folder, to: io.Folder) {
-  // Every file is saved, and nothing is written anywhere but in `to`.
+  // Every file is saved and then compared, and nothing is written anywhere but in `to`.
   claim if succeeds {
     any contents(listed) returned entries {
       identical(listed, from) and every entry in entries {
-        entry.stat.kind is :folder or io.Folder.save_with(to, entry.name) returned _
+        entry.stat.kind is :folder
+          or (io.Folder.save_with(to, entry.name) returned _
+            and has_same_bytes(from, to, entry.name) returned true)
       }
     }
   }
 
-  claim before io.Folder.save_with(folder, _, _, _, _) { identical(folder, to) }
+  claim before io.Folder.save_with(folder, _, _, _, _) {
+    identical(folder, to) and has_same_bytes never called
+  }
+
   claim before io.Folder.make_folders(folder, _, _, _) { identical(folder, to) }
   claim never uses files except [files.read, io.Folder.make_folders, io.Folder.save_with]
 
   before = contents(from)
-  for at, entry in before {
-    invariant every done in before[..at] {
+  copy_entries(before, from, to) catch io.Error(e) {
+    // A file that has gone, or been cut short, is no fault of the disk's.
+    if contents(from) == before { fail e }
+    fail changed(from)
+  }
+
+  if contents(from) != before { fail changed(from) }
+}
+
+fn copy_entries(entries: [io.Entry], from: io.Folder, to: io.Folder) {
+  for at, entry in entries {
+    invariant every done in entries[..at] {
       done.stat.kind is :folder or io.Folder.save_with(to, done.name) returned _
     }
 
@@ -80,9 +95,30 @@ pub fn copy_all(from: io.Folder, to: io.Folder) {
     }
   }
 
-  if contents(from) != before {
-    fail Rejected { problems: ["{from.name} changed while it was being copied"] }
+  // A file can be rewritten and keep its size and its time, so a listing isn't enough.
+  for at, entry in entries {
+    invariant every done in entries[..at] {
+      done.stat.kind is :folder or has_same_bytes(from, to, done.name) returned true
+    }
+
+    if entry.stat.kind is not :folder and not has_same_bytes(from, to, entry.name) {
+      fail changed(from)
+    }
   }
+}
+
+fn has_same_bytes(from: io.Folder, to: io.Folder, name: Str) -> Bool {
+  (original, copied) = (from.open(name), to.open(name))
+  var end: Size = 0
+  while original.next_at(edit end) is some(chunk) {
+    if copied.read_exact(end - chunk.size, chunk.size) != chunk { return false }
+  }
+
+  end == copied.size()
+}
+
+fn changed(folder: io.Folder) -> Rejected {
+  Rejected { problems: ["{folder.name} changed while it was being copied"] }
 }
 
 // Lists all that's below a folder. A link is refused, as what it leads to could change under a
