@@ -312,6 +312,16 @@ fn refusal(reason: Str) -> CommandResult {
   CommandResult { exit_code: 1, stderr: "ferry: {reason}\n" }
 }
 
+const nested = "the store can't be inside a published timetable"
+
+test "the live timetable isn't taken for a store" with scenarios {
+  with_drops(() => {
+    publish_each(["a"])
+    expect run_command("publish store/current b") == refusal(nested)
+    expect tree_in("store/current") == tree_in("a")
+  })
+}
+
 test "rollback steps back, past any timetable that was withdrawn" with scenarios {
   with_drops(() => {
     publish_each(["a", "b"])
