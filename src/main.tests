@@ -322,6 +322,30 @@ test "the live timetable isn't taken for a store" with scenarios {
   })
 }
 
+test "no command changes a generation, whichever part of it is given as the store" with scenarios {
+  with_drops(() => {
+    publish_each(["a", "b"])
+    main_host().run_function(() => file_details.make_symlink("store/current", "signs"))
+    before = tree_in("store")
+
+    generation = each("store/current", "signs", "store/generations/000001")
+    top = generation + each("", "/", "/sailings", "/sailings/..", "/new", "/sailings/new")
+    command = each("publish {top} c", "publish {top} bad", "rollback {top}", "cleanup {top}")
+    expect run_command(command).exit_code != 0
+    expect tree_in("store") == before
+  })
+}
+
+test "a store's path may be like a generation's" with scenarios {
+  with_drops(() => {
+    publish_each(["a"])
+    top: Path =
+      each("generations", "000001", "generations/ferries/000001", "store/current/../../trial")
+    expect run_command("publish {top} b").exit_code == 0
+    expect tree_in("{top}/current") == tree_in("b")
+  })
+}
+
 test "rollback steps back, past any timetable that was withdrawn" with scenarios {
   with_drops(() => {
     publish_each(["a", "b"])
