@@ -19,6 +19,7 @@
 - A timetable with no sailings is turned away, and so is one that has a link, a pipe or a device in it, or CSV that isn't UTF-8.
 - Rows that can't be read are reported first. Boats are judged once there are none.
 - A folder that changes while it's being copied is turned away, even if its files keep their sizes and times. One that's half written and standing still can't be told from a finished one, so publish only when the drop is complete.
+- A store can't be inside a generation, such as `STORE/current`, or inside the folder that's published. Asking for `STORE/current/a/b` is refused too, but leaves `a` there, empty.
 - Published files are read-only, and otherwise follow the publisher's umask. A reader needs only to read the store.
 - Each publish makes a generation, even if nothing has changed. To undo a rollback, publish the withdrawn generation's folder. That fails if a cleanup gets to it first.
 - A rollback checks its target again, and refuses one that no longer passes.

@@ -33,18 +33,21 @@ const exit_refused: u8 = 1
 const exit_trouble: u8 = 2
 const exit_not_started: u8 = 125
 
-// Apart from making folders, only publish, rollback and cleanup write, and their claims say what.
+// Apart from making a store, only publish, rollback and cleanup write, and their claims say what.
 claim never uses files except [
   files.read,
   io.Folder.lock,
   io.Folder.open_or_create,
   io.Folder.open_to_edit,
   io.Folder.make_folders,
+  io.remove_folder_if_empty,
   exec.start,
   Store.publish,
   Store.roll_back,
   Store.clean_up,
 ]
+
+claim never uses io.remove_folder_if_empty except [Store.create]
 
 // A store is only changed by the run whose turn it is.
 claim before Store.publish(opened, _) { has_turn(opened) }

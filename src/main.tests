@@ -197,7 +197,7 @@ test "a bad timetable never goes live, whatever fails" with scenarios {
   })
 }
 
-const most_operations = 220
+const most_operations = 240
 
 // Runs a command, and pauses it before one of its file operations to do something else. A test
 // that calls this is run for each operation in turn.

@@ -39,8 +39,18 @@ spec fn Store.has_sole_use(self) -> Bool {
 // Opens a store, or makes a new one, and waits for any other writer to finish.
 pub fn Store.create(path: Path) -> Store {
   claim if succeeds { result.has_sole_use() }
+  claim before io.remove_folder_if_empty(removed, _) {
+    identical(removed, path) and io.exists returned false
+  }
 
+  // A path has no real one until it exists, and this program may not look above the store.
+  is_new = not io.exists(path)
   top = io.Folder.open_or_create(path)
+  if shelved_names(io.real_path(path)).any(name => generations.parse(name) is not none) {
+    if is_new { _ = io.remove_folder_if_empty(path) }
+    fail Refused { reason: "the store can't be inside a published timetable" }
+  }
+
   turn = top.lock()
   top.make_folders(shelf)
   Store { top, turn }
@@ -102,6 +112,17 @@ pub proof fn no_generation_is_a_working_folder(generation: Generation) {
 
 fn is_retired(name: Str) -> Bool {
   name.strip_prefix(retired_prefix) is some(rest) and generations.parse(rest) is not none
+}
+
+// Returns the names by which a real path passes through the shelf of this store, or of any other.
+fn shelved_names(real_path: Str) -> List<Text> {
+  names = real_path.split('/').list()
+  var found = List<Text>()
+  for at in 1..names.size {
+    if names[at - 1] == shelf { found.push(names[at]) }
+  }
+
+  found
 }
 
 // Returns none if nothing has been published yet.
