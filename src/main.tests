@@ -581,6 +581,23 @@ test "a publish that has waited its turn doesn't copy what's half removed by the
   })
 }
 
+const unfinished = "that folder is ferry's own, and may have only part of a timetable"
+
+test "what a killed cleanup or publish has left can't be published" with scenarios {
+  with_drops(() => {
+    publish_each(["a"])
+
+    // The timetable is still sound without this file.
+    left: Path = "store/generations/{each(".old-000007", ".incoming")}"
+    remove_file("b/sailings/back.csv")
+    main_host().run_function(() => io.rename("b", left))
+    before = tree_in("store")
+
+    expect run_command("publish store {left}") == refusal(unfinished)
+    expect tree_in("store") == before
+  })
+}
+
 const hour_long = Script { steps: [:sleep(1h)] }
 
 // Starts a reader, and gives it time to get going.
