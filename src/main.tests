@@ -598,6 +598,26 @@ test "what a killed cleanup or publish has left can't be published" with scenari
   })
 }
 
+test "whatever a killed run leaves in a store, only a whole timetable comes of it" with scenarios {
+  with_drops(() => {
+    // The timetable passes without the files that are removed first, or copied last.
+    for name in ["fares.txt", "tides.txt"] { write_file("a/{name}", "Ask the purser.") }
+    publish_each(["a", "a", "a", "a"])
+    command = each("cleanup store", "publish store a")
+    _ = simulate(() => run_command(command))
+
+    top: Path = each("other", "store")
+    for name in names_in("store/generations") {
+      before = tree_in("store")
+      if run_command("publish {top} store/generations/{name}").exit_code == 0 {
+        expect tree_in("{top}/current") == tree_in("a")
+      } else {
+        expect generations.parse(name) is none and tree_in("store") == before
+      }
+    }
+  })
+}
+
 const hour_long = Script { steps: [:sleep(1h)] }
 
 // Starts a reader, and gives it time to get going.
