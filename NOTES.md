@@ -21,7 +21,7 @@
 - A folder that changes while it's being copied is turned away, even if its files keep their sizes and times. One that's half written and standing still can't be told from a finished one, so publish only when the drop is complete.
 - A store can't be inside a generation, such as `STORE/current`, or inside the folder that's published. Asking for `STORE/current/a/b` is refused too, but leaves `a` there, empty.
 - Published files are read-only, and otherwise follow the publisher's umask. A reader needs only to read the store.
-- Each publish makes a generation, even if nothing has changed. To undo a rollback, publish the withdrawn generation's folder. That fails if a cleanup gets to it first.
+- Each publish makes a generation, even if nothing has changed. To undo a rollback, publish the withdrawn generation's folder. That fails if a cleanup gets to it first. An `.incoming` or `.old-` folder that a killed run has left can't be published.
 - A rollback checks its target again, and refuses one that no longer passes.
 - After a kill, or a message that a generation "may be live", look at `status` before repeating a rollback, since each one goes a step further back.
 - Publish, rollback, cleanup and status wait their turn. A reader never waits for them, but does wait while some other program has an exclusive lock on the live generation.

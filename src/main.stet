@@ -105,7 +105,7 @@ fn check(folder: Path) {
 
 fn publish(top: Path, folder: Path) {
   // A mistyped folder mustn't leave a new store behind.
-  _ = io.Folder.open_to_read(folder)
+  _ = store.open_drop(folder)
   if io.is_within("{top}/generations", folder) {
     fail Refused { reason: "the store can't be inside the folder that's published" }
   }
@@ -113,7 +113,7 @@ fn publish(top: Path, folder: Path) {
   // The folder may be an old generation, which a cleanup can take apart until it's this run's turn.
   (generation, checked) = {
     opened = Store.create(top)
-    opened.publish(io.Folder.open_to_read(folder))
+    opened.publish(store.open_drop(folder))
   }
 
   say("published {generation.name()}: {checked.summary()}")

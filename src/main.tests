@@ -606,6 +606,9 @@ test "whatever a killed run leaves in a store, only a whole timetable comes of i
     command = each("cleanup store", "publish store a")
     _ = simulate(() => run_command(command))
 
+    // Or a power cut that comes after a failed sync would be taken for the publish's doing.
+    main_host().run_function(() => io.sync_tree("store"))
+
     top: Path = each("other", "store")
     for name in names_in("store/generations") {
       before = tree_in("store")

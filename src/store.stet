@@ -46,7 +46,7 @@ pub fn Store.create(path: Path) -> Store {
   // A path has no real one until it exists, and this program may not look above the store.
   is_new = not io.exists(path)
   top = io.Folder.open_or_create(path)
-  if shelved_names(io.real_path(path)).any(name => generations.parse(name) is not none) {
+  if shelved_names(io.real_path(path)).any(name => is_generation(name) or is_working(name)) {
     if is_new { _ = io.remove_folder_if_empty(path) }
     fail Refused { reason: "the store can't be inside a published timetable" }
   }
@@ -110,8 +110,12 @@ pub proof fn no_generation_is_a_working_folder(generation: Generation) {
   claim not is_working_folder(folder_of(generation))
 }
 
-fn is_retired(name: Str) -> Bool {
-  name.strip_prefix(retired_prefix) is some(rest) and generations.parse(rest) is not none
+fn is_generation(name: Str) -> Bool { generations.parse(name) is not none }
+
+// Whether a name on the shelf is that of a folder that's being filled or emptied.
+fn is_working(name: Str) -> Bool {
+  "{shelf}/{name}" == incoming
+    or (name.strip_prefix(retired_prefix) is some(rest) and is_generation(rest))
 }
 
 // Returns the names by which a real path passes through the shelf of this store, or of any other.
@@ -149,6 +153,17 @@ fn live_in(top: io.Folder) -> Generation? {
 
 fn foreign_link(top: io.Folder) -> Refused {
   Refused { reason: "{top.name_of(link)} isn't a link to a generation" }
+}
+
+// Opens a folder that's to be published. What a killed run has left may pass the check, though
+// some of its files are missing.
+pub fn open_drop(path: Path) -> io.Folder {
+  drop = io.Folder.open_to_read(path)
+  if shelved_names(io.real_path(path)).any(name => is_working(name)) {
+    fail Refused { reason: "that folder is ferry's own, and may have only part of a timetable" }
+  }
+
+  drop
 }
 
 // Makes a copy of `drop` the live timetable.
@@ -329,8 +344,9 @@ fn Store.clear_leftovers(self) -> List<(Text, Outcome)> {
   }
 
   for name in @top.list_names(shelf) {
-    path = "{shelf}/{name}"
-    if path == incoming or is_retired(name) { outcomes.push((name, attempt(() => @discard(path)))) }
+    if is_working(name) {
+      outcomes.push((name, attempt(() => @discard("{shelf}/{name}"))))
+    }
   }
 
   outcomes
