@@ -148,6 +148,16 @@ test "publish replaces no link or file but its own, and doesn't copy itself" wit
   })
 }
 
+test "a folder that has taken the last number is named, and nothing is published" with scenarios {
+  with_drops(() => {
+    publish_each(["a"])
+    write_file("store/generations/9223372036854775807/keep", "")
+    expect run_command("publish store b")
+      == refusal("there is no number after that of generations/9223372036854775807")
+    expect is_live("a")
+  })
+}
+
 test "whatever interrupts a publish, a whole timetable is live" with scenarios {
   with_drops(() => {
     publish_each(["a"])
