@@ -39,6 +39,7 @@ pub data History { live: Generation?, all: List<Generation> }
 pub fn History.next(self) -> Generation {
   claim every other in @all { other.number < result.number }
   claim result.previous == @live?.number
+  claim never panics
 
   var highest: Int = @live?.number else 0
   for other in @all { highest = max(highest, other.number) }
