@@ -35,15 +35,25 @@ fn parse_number(digits: Str) -> Number? { Number.of(try digits.to_int()) }
 // went live because their publisher was killed.
 pub data History { live: Generation?, all: List<Generation> }
 
+// The failure for a store in which somebody has made a folder with the highest number of all.
+pub data NoNumberLeft { highest: Int }
+
 // Returns the generation for the next timetable.
 pub fn History.next(self) -> Generation {
-  claim every other in @all { other.number < result.number }
-  claim result.previous == @live?.number
+  claim if succeeds {
+    result.previous == @live?.number and every other in @all { other.number < result.number }
+  }
+
+  claim if fails {
+    @live?.number == Int.max_value() or any other in @all { other.number == Int.max_value() }
+  }
+
   claim never panics
 
   var highest: Int = @live?.number else 0
   for other in @all { highest = max(highest, other.number) }
-  Generation { number: highest + 1, previous: @live?.number }
+  number = highest.checked_add(1) else fail NoNumberLeft { highest }
+  Generation { number, previous: @live?.number }
 }
 
 // Returns the generation that was live when this one was published, if it's still there.

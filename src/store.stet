@@ -213,7 +213,10 @@ pub fn Store.publish(self, drop: io.Folder) -> (Generation, Timetable) {
     Store.make_live,
   ]
 
-  generation = @history().next()
+  generation = @history().next() catch generations.NoNumberLeft(e) {
+    fail Refused { reason: "there is no number after that of {shelf}/{e.highest}" }
+  }
+
   @discard(incoming)
   checked = @stage(drop) catch e {
     // The first failure is the one to report. If this fails too, the next publish tries again.
