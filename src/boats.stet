@@ -41,8 +41,10 @@ pub spec fn can_sail(start: Str, sailings: [Sailing]) -> Bool {
 // The fault is about sailings that are listed, and what it says of them is so.
 spec fn is_real(fault: Fault, start: Str, sailings: [Sailing]) -> Bool {
   match fault {
-    :in_two_places(first, second) =>
-      sailings.has(first) and sailings.has(second) and is_at_sea(first, second.departs)
+    :in_two_places(first, second) => sailings.has(first)
+      and sailings.has(second)
+      and is_at_sea(first, second.departs)
+      and (first != second or sailings.count(other => other == first) > 1)
     :never_reached(sailing, none) => sailings.has(sailing)
       and sailing.from != start
       and every other in sailings { other.departs >= sailing.departs }

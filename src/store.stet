@@ -40,7 +40,7 @@ spec fn Store.has_sole_use(self) -> Bool {
 pub fn Store.create(path: Path) -> Store {
   claim if succeeds { result.has_sole_use() }
   claim before io.remove_folder_if_empty(removed, _) {
-    identical(removed, path) and io.exists returned false
+    identical(removed, path) and any io.exists(asked) returned false { identical(asked, path) }
   }
 
   // A path has no real one until it exists, and this program may not look above the store.
