@@ -118,3 +118,8 @@ test "the verdict matches following each boat hour by hour" (trips: List<Trip>) 
   is_sound = plan.size > 0 and keeps_to(plan, "Tern", "Aith") and keeps_to(plan, "Skua", "Brae")
   expect problems_in(files.map(file => file[..])).is_empty() == is_sound
 }
+
+test "a spreadsheet's empty rows don't get a sound timetable turned away" {
+  fleet = "boat,starts_at\nTern,Aith\n,\nSkua,Brae\n"
+  expect problems_in(["{night}\n,,,,,,\n,,,,,,\n", " , , , , , , \n"], fleet) == []
+}
