@@ -23,3 +23,31 @@ test "a damaged file keeps the rows before the damage" {
   sheet = read<Call>("harbor,time\nOban,09:00\n{each("Tiree", "\"Tiree,10:00")}\nColl,11:00\n")
   expect sheet.records == [Record { row: oban, line: 2 }] and sheet.damage is not none
 }
+
+table Cell      | written: Str | value: Str | is_empty: Bool {
+  nothing       | ""           | ""         | true
+  spaces        | "  "         | ""         | true
+  quoted_spaces | `" "`        | ""         | true
+  tab           | "\t"         | ""         | false
+  comma         | `","`        | ","        | false
+  word          | " Oban "     | "Oban"     | false
+}
+
+test "just the rows with something in a cell are read, each with its own line" (
+  rows: List<(Cell, Cell, Cell)>,
+) {
+  var text = "harbor,time,note\n", records = List<Record<Call>>()
+  for at, (harbor, time, note) in rows {
+    text.add("{harbor.written},{time.written},{note.written}\n")
+    if not (harbor.is_empty and time.is_empty and note.is_empty) {
+      records.push(Record { row: Call { harbor: harbor.value, time: time.value }, line: at + 2 })
+    }
+  }
+
+  expect read<Call>(text) == Sheet { records, damage: none }
+}
+
+test "an empty row is damage if it has the wrong number of cells, or is above the header" {
+  text = each("harbor,time\n,,\n", "harbor,time\n \n", ",\nharbor,time\nOban,09:00\n")
+  expect read<Call>(text).damage is not none
+}
