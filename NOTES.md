@@ -7,7 +7,6 @@
 - **Should a rollback prove that its target is unchanged?** It judges the rules again, so a generation that has lost a whole route's file still goes live. Noticing that needs a list of checksums beside each generation.
 - **Do users who only read have to be kept from blocking others?** Anyone who can read a store can hold up publishing with `flock STORE`, or new readers with `flock STORE/current`. Stopping the first needs a private lock file, which older copies of `ferry` wouldn't take.
 - **Does any reader need descriptors 3 to 10, or exactly one INT?** `read STORE cmd 3>log` doesn't pass 3 on, and the alternative is to give the lock no fixed number. The wrapper can't tell who sent a signal, so at a terminal `kill -INT` on it does nothing, and with input and errors redirected, Ctrl-C reaches the command twice.
-- **Should a spreadsheet's empty rows be skipped?** A row such as `,,,,,,` gets the timetable turned away, as a sailing with no name.
 
 ## Rules that must always hold
 1. A reader sees one whole timetable for as long as it runs, whatever is published, rolled back or cleaned up meanwhile.
@@ -22,6 +21,7 @@
 - A sailing has to arrive after it departs. An earlier time with no `+1` is refused, and isn't taken to mean the next day.
 - Names of boats and ports have to match exactly, apart from spaces around them. Every boat has to be in fleet.csv, once. Sailings' names needn't be unique.
 - A timetable with no sailings is turned away, and so is one that has a link, a pipe or a device in it, or CSV that isn't UTF-8.
+- A tab isn't a space, so a row that has one isn't skipped as empty. Nor is a row with the wrong number of cells, or one above the header.
 - Rows that can't be read are reported first. Boats are judged once there are none.
 - A folder that changes while it's being copied is turned away, even if its files keep their sizes and times. One that's half written and standing still can't be told from a finished one, so publish only when the drop is complete.
 - A store can't be inside a generation, such as `STORE/current`, or inside the folder that's published. Asking for `STORE/current/a/b` is refused too, but leaves `a` there, empty.

@@ -11,23 +11,34 @@ spec fn table_in(text: Str) -> List<List<List<u8>>> {
   csv.table_of(csv.without_bom(text, true), ',')
 }
 
+spec fn has_content(cells: [List<u8>]) -> Bool {
+  any cell in cells {
+    any byte in cell { byte != ' ' }
+  }
+}
+
+// The rows below the header that have more than spaces in some cell.
+spec fn rows_in(text: Str) -> List<List<List<u8>>> {
+  table_in(text)[min(1, table_in(text).size)..].filter(cells => has_content(cells))
+}
+
 spec fn has_cells(row: [Text], cells: [List<u8>]) -> Bool {
   row.size == cells.size and every at in 0..row.size { row[at] == cells[at] }
 }
 
 // Each record was decoded from the cells of its own row.
 spec fn are_rows_of<T: csv.Csv + Owned>(records: [Record<T>], text: Str) -> Bool {
-  records.size <= max(table_in(text).size - 1, 0) and every at, record in records {
+  records.size <= rows_in(text).size and every at, record in records {
     any csv.Reader.decode<T>(reader, _) returned row {
-      identical(row, record.row) and has_cells(reader.row, table_in(text)[at + 1])
+      identical(row, record.row) and has_cells(reader.row, rows_in(text)[at])
     }
   }
 }
 
 pub fn read<T: csv.Csv + Owned>(text: Str) -> Sheet<T> {
-  // No row is skipped or read twice.
+  // Only empty rows are skipped, and no row is read twice.
   claim if result.damage is none {
-    are_rows_of(result.records, text) and result.records.size == max(table_in(text).size - 1, 0)
+    are_rows_of(result.records, text) and result.records.size == rows_in(text).size
   }
 
   var records = List<Record<T>>()
@@ -46,7 +57,7 @@ MissingColumns is Shown {
 fn read_into<T: csv.Csv + Owned>(text: Str, edit records: List<Record<T>>) {
   require records.is_empty()
   claim if succeeds {
-    are_rows_of(records, text) and records.size == max(table_in(text).size - 1, 0)
+    are_rows_of(records, text) and records.size == rows_in(text).size
   }
 
   var reader = csv.named_reader(text, ',')
@@ -58,10 +69,15 @@ fn read_into<T: csv.Csv + Owned>(text: Str, edit records: List<Record<T>>) {
   if not missing.is_empty() { fail MissingColumns { names: missing } }
 
   while reader.next() {
-    invariant csv.table_of(reader.remaining(), ',')
-      == table_in(text)[min(records.size + 1, table_in(text).size)..]
+    invariant are_rows_of(records, text)
+    invariant csv.table_of(reader.remaining(), ',').filter(cells => has_content(cells))
+      == rows_in(text)[records.size..]
 
+    if is_empty_row(reader.row) { continue }
     row = reader.decode<T>(csv.RecordOptions { trim_cells: true })
     records.push(Record { row, line: reader.line })
   }
 }
+
+// A spreadsheet writes a row that has nothing in it as ,,,,,,
+fn is_empty_row(row: [Text]) -> Bool { row.all(cell => cell.bytes.all(byte => byte == ' ')) }
