@@ -382,6 +382,21 @@ test "rollback refuses a generation that has been damaged" with scenarios {
   })
 }
 
+test "rollback refuses a generation that has lost a whole route" with scenarios {
+  with_drops(() => {
+    publish_each(["a", "b"])
+    remove_file("store/generations/000001/sailings/back.csv")
+    expect run_command("rollback store") == rejection("sailings/back.csv is missing")
+    expect is_live("b")
+
+    // It keeps its role, and can still be published by hand.
+    expect run_command("cleanup store") == CommandResult {}
+    expect run_command("status store").stdout == "000001 spare\n000002-after-000001 live\n"
+    expect run_command("publish store store/generations/000001").stdout
+      == "published 000003-after-000002: 1 sailing, 1 boat\n"
+  })
+}
+
 test "rollback never goes to a timetable whose publisher didn't get it live" with scenarios {
   with_drops(() => {
     publish_each(["a"])
