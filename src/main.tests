@@ -397,6 +397,110 @@ test "rollback refuses a generation that has lost a whole route" with scenarios 
   })
 }
 
+type Mishap =
+  | alter_a_byte
+  | lengthen
+  | empty
+  | remove
+  | rename
+  | duplicate
+  | make_a_link
+  | make_a_folder
+  | save_again
+  | touch
+  | chmod
+  | add_empty_folder
+
+fn Mishap.befall(self, file: Path) {
+  bytes = io.read(file)
+  file_details.chmod(file, 0o644)
+  match self {
+    :alter_a_byte => rewrite_with_same_time(file, "?")
+    :lengthen => io.open_to_write(file).add("\n")
+    :empty => io.open_to_write(file).resize(0)
+    :remove => io.remove(file)
+    :rename => io.rename(file, "{file}.old")
+    :duplicate => io.save("{file}~", bytes)
+    :make_a_link => {
+      io.rename(file, "store/generations/000001/moved")
+      file_details.make_symlink("/here/store/generations/000001/moved", file)
+    }
+    :make_a_folder => {
+      io.remove(file)
+      io.make_folders(file)
+    }
+    :save_again => io.save(file, bytes)
+    :touch => {
+      other = io.stat("b/fleet.csv")?.modified else panic("it exists")
+      file_details.set_times(file, other, other)
+    }
+    :chmod => file_details.chmod(file, 0o400)
+    :add_empty_folder => io.make_folders("{file}.d/empty")
+  }
+}
+
+// Returns the bytes of each file below a folder, and none for each link.
+fn files_in(folder: Path) -> Map<Text, List<u8>?> {
+  main_host().run_function(() => {
+    entries = io.walk(folder, _ => true).filter(entry => entry.stat.kind is not :folder)
+    Map.of(
+      entries,
+      entry => (entry.name, if entry.stat.kind is :file { io.read(entry.path) } else { none }),
+    )
+  })
+}
+
+test "a rollback gives readers the files that were published, or names each that differs"
+    with scenarios {
+  with_drops(() => {
+    write_file("a/notices/.fog, \"thick\"", "Expect delays.")
+    write_file("a/blank", "")
+    publish_each(["a", "b"])
+    target: Path = "store/generations/000001"
+    (first, second) = each(("fleet.csv", "blank"), ("sailings/back.csv", "notices/.fog, \"thick\""))
+    mishaps = [(first, each(Mishap.all)), (second, each(Mishap.all))]
+    main_host().run_function(() => {
+      for (name, mishap) in mishaps { mishap.befall(target.inside(name) else panic("it's inside")) }
+    })
+
+    (published, found) = (files_in("a"), files_in(target))
+    var expected = List<Text>()
+    for name, bytes in published {
+      if not found.has(name) {
+        expected.push("{name} is missing")
+      } else if found[name] != bytes {
+        expected.push("{name} has changed")
+      }
+    }
+
+    for name, _ in found {
+      if not published.has(name) { expected.push("{name} was added") }
+    }
+
+    outcome = run_command("rollback store")
+    if expected.is_empty() {
+      expect outcome == CommandResult { stdout: "rolled back to 000001\n" }
+      expect files_in("store/current") == published
+    } else {
+      expect outcome == rejection(expected.join("\nferry: "))
+      expect is_live("b")
+    }
+  })
+}
+
+test "whatever interrupts a publish, later damage to what went live is noticed" with scenarios {
+  with_drops(() => {
+    if each(false, true) { publish_each(["a"]) }
+    _ = simulate(() => run_command("publish store b"))
+    power_loss()
+    if not main_host().run_function(() => io.exists("store/current")) { return }
+    target = main_host().run_function(() => io.real_path("store/current"))
+    publish_each(["c"])
+    remove_file("{target}/sailings/back.csv")
+    expect run_command("rollback store") == rejection("sailings/back.csv is missing")
+  })
+}
+
 test "rollback never goes to a timetable whose publisher didn't get it live" with scenarios {
   with_drops(() => {
     publish_each(["a"])
