@@ -4,7 +4,6 @@
 - **Which clock are the times on?** The spec doesn't say. A timetable is judged as if all of its times were on one clock that never goes back. A fleet that crosses a time zone, or sails in the hour that's repeated each autumn, has to write its times in one offset, such as UTC.
 - **Must a new timetable pick up where the last one left the boats?** Each one is judged alone, from the starting ports that it gives, since a new timetable may replace days that the old one covered.
 - **May people keep folders of their own in generations/?** Cleanup goes by names, so a backup called `generations/20270106` is removed after the next publish. Telling it apart needs a marker or new names, which existing stores don't have.
-- **Should a rollback prove that its target is unchanged?** It judges the rules again, so a generation that has lost a whole route's file still goes live. Noticing that needs a list of checksums beside each generation.
 - **Do users who only read have to be kept from blocking others?** Anyone who can read a store can hold up publishing with `flock STORE`, or new readers with `flock STORE/current`. Stopping the first needs a private lock file, which older copies of `ferry` wouldn't take.
 - **Does any reader need descriptors 3 to 10, or exactly one INT?** `read STORE cmd 3>log` doesn't pass 3 on, and the alternative is to give the lock no fixed number. The wrapper can't tell who sent a signal, so at a terminal `kill -INT` on it does nothing, and with input and errors redirected, Ctrl-C reaches the command twice.
 
@@ -15,6 +14,7 @@
 4. A sound timetable is accepted. One that's turned away has its offending sailings named, and the live one stays as it was.
 5. Cleanup never removes the live timetable, a spare, or one that somebody holds. It removes the old ones that nobody holds, and names the processes that keep the rest.
 6. A rollback goes to the timetable that was live before this one was published, and never to one that was withdrawn or never went live.
+7. A rollback to a generation that has a record of its files gives readers exactly those files, or is refused.
 
 ## Other rules
 - A boat may leave in the minute that it arrives, and a sailing may end where it began.
@@ -27,7 +27,7 @@
 - A store can't be inside a generation, such as `STORE/current`, or inside the folder that's published. Asking for `STORE/current/a/b` is refused too, but leaves `a` there, empty.
 - Published files are read-only, and otherwise follow the publisher's umask. A reader needs only to read the store.
 - Each publish makes a generation, even if nothing has changed. To undo a rollback, publish the withdrawn generation's folder. That fails if a cleanup gets to it first. An `.incoming` or `.old-` folder that a killed run has left can't be published.
-- A rollback checks its target again, and refuses one that no longer passes.
+- A rollback compares its target with its record, and then judges it by the rules again. A link or a pipe counts as a changed or an added file. A file that can't be read is trouble, with exit code 2.
 - After a kill, or a message that a generation "may be live", look at `status` before repeating a rollback, since each one goes a step further back.
 - Publish, rollback, cleanup and status wait their turn. A reader never waits for them, but does wait while some other program has an exclusive lock on the live generation.
 - Cleanup exits with 0 when it has to keep a generation. It removes what killed runs have left, and nothing that it doesn't recognize. With no `current` link, it removes nothing.

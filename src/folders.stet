@@ -1,5 +1,8 @@
 // A timetable as a folder of files: fleet.csv, sailings/ and whatever else the scheduler adds.
+import codec
 import io
+import sha256 { Sha256 }
+import ./records { Checksums }
 import ./timetable { Rejected, Source, Timetable }
 
 const sailings_folder = "sailings"
@@ -119,6 +122,35 @@ fn has_same_bytes(from: io.Folder, to: io.Folder, name: Str) -> Bool {
 
 fn changed(folder: io.Folder) -> Rejected {
   Rejected { problems: ["{folder.name} changed while it was being copied"] }
+}
+
+// Takes in all that's below a folder, apart from the folders themselves.
+pub fn checksums(folder: io.Folder) -> Checksums {
+  claim if succeeds {
+    any io.Folder.walk(listed, below) returned entries {
+      identical(listed, folder)
+        and below == ""
+        and every entry in entries { entry.stat.kind is :folder or result.has(entry.name) }
+    }
+  }
+
+  var found = Checksums()
+  for entry in folder.walk(enter: _ => true) {
+    if entry.stat.kind is :folder { continue }
+    found[entry.name] = if entry.stat.kind is :file {
+      checksum(folder.open(entry.name))
+    } else {
+      none
+    }
+  }
+
+  found
+}
+
+fn checksum(file: io.File) -> Text {
+  var hash = Sha256.new()
+  file.read_with(chunk => hash.add(chunk))
+  codec.hex(hash.digest())
 }
 
 // Lists all that's below a folder. A link is refused, as what it leads to could change under a

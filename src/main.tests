@@ -81,6 +81,9 @@ fn publish_each(names: [Str]) {
 
 fn names_in(folder: Path) -> List<Text> { main_host().run_function(() => io.list_names(folder)) }
 
+// The names on the shelf of a store that has these generations, and nothing that's left over.
+fn with_records(names: [Text]) -> List<Text> { names.map(name => ".record-{name}") + names }
+
 fn timetable_in(folder: Path) -> Text {
   main_host().run_function(() => {
     files: List<Path> = [
@@ -127,7 +130,7 @@ test "a timetable that's turned away leaves no trace" with scenarios {
     publish_each(["a"])
     expect run_command("publish store bad") == rejection(clash)
     expect is_live("a")
-    expect names_in("store/generations") == ["000001"]
+    expect names_in("store/generations") == with_records(["000001"])
 
     expect run_command("publish other nowhere").exit_code == 2
     expect not names_in(".").has("other")
@@ -207,7 +210,7 @@ test "a bad timetable never goes live, whatever fails" with scenarios {
   })
 }
 
-const most_operations = 240
+const most_operations = 300
 
 // Runs a command, and pauses it before one of its file operations to do something else. A test
 // that calls this is run for each operation in turn.
@@ -377,7 +380,7 @@ test "rollback refuses a generation that has been damaged" with scenarios {
   with_drops(() => {
     publish_each(["a", "b"])
     remove_file("store/generations/000001/fleet.csv")
-    expect run_command("rollback store") == rejection("there is no fleet.csv")
+    expect run_command("rollback store") == rejection("fleet.csv is missing")
     expect is_live("b")
   })
 }
@@ -394,6 +397,46 @@ test "rollback refuses a generation that has lost a whole route" with scenarios 
     expect run_command("status store").stdout == "000001 spare\n000002-after-000001 live\n"
     expect run_command("publish store store/generations/000001").stdout
       == "published 000003-after-000002: 1 sailing, 1 boat\n"
+  })
+}
+
+test "a record that's damaged stops a rollback, and nothing else" with scenarios {
+  with_drops(() => {
+    Exec.register("sign", Script {})
+    publish_each(["a", "b"])
+    record: Path = "store/generations/.record-000001"
+    whole = read_file(record.display()) else panic("it exists")
+    remove_file(record.display())
+    write_file(record.display(), each("", "\{}", "null", whole[..whole.size - 1]))
+    expect run_command("rollback store")
+      == refusal("{record} is damaged, so 000001 can't be checked")
+    expect is_live("b")
+    for command in ["read store sign", "status store", "cleanup store", "publish store c"] {
+      expect run_command(command).exit_code == 0
+    }
+  })
+}
+
+// Leaves a store as it would be if it had been written before there were records.
+fn remove_records() {
+  for name in names_in("store/generations") {
+    if name.starts_with(".record") { remove_file("store/generations/{name}") }
+  }
+}
+
+test "a generation from before there were records is judged by the rules alone" with scenarios {
+  with_drops(() => {
+    publish_each(["a", "b", "c"])
+    remove_records()
+    remove_file("store/generations/000001/fleet.csv")
+    remove_file("store/generations/000002-after-000001/sailings/back.csv")
+    if each(false, true) {
+      publish_each(["d"])
+      expect run_command("rollback store").exit_code == 0
+    }
+
+    expect run_command("rollback store").stdout == "rolled back to 000002-after-000001\n"
+    expect run_command("rollback store") == rejection("there is no fleet.csv")
   })
 }
 
@@ -565,7 +608,8 @@ test "cleanup alone clears away all that an interrupted swap has left" with scen
     _ = simulate(() => run_command(command))
     expect run_command("cleanup store").exit_code == 0
     expect names_in("store") == ["current", "generations"]
-    expect names_in("store/generations").all(name => generations.parse(name) is not none)
+    names = names_in("store/generations")
+    expect names == with_records(names.filter(name => generations.parse(name) is not none))
   })
 }
 
@@ -588,7 +632,7 @@ test "cleanup removes nothing if the link has gone" with scenarios {
     publish_each(["a", "b"])
     main_host().run_function(() => io.remove("store/current"))
     expect run_command("cleanup store") == refusal("nothing has been published in store")
-    expect names_in("store/generations").size == 2
+    expect names_in("store/generations") == with_records(["000001", "000002-after-000001"])
   })
 }
 
@@ -601,13 +645,14 @@ test "no command acts on a link that leads anywhere but to a generation" with sc
       file_details.make_symlink(target, "store/current")
     })
 
+    before = names_in("store/generations")
     refused = refusal("store/current isn't a link to a generation")
     for command in ["publish store e", "rollback store", "cleanup store"] {
       expect run_command(command) == refused
     }
 
     expect run_command("read store sign") == CommandResult { ..refused, exit_code: 125 }
-    expect names_in("store/generations").size == 4
+    expect names_in("store/generations") == before
   })
 }
 
@@ -670,12 +715,13 @@ test "whatever interrupts a cleanup, each generation is whole or gone" with scen
     power_loss()
     if names_in("store/generations").has("000001") {
       expect timetable_in("store/generations/000001") == timetable_in("a")
+      expect names_in("store/generations").has(".record-000001")
     }
 
     expect is_live("d")
     expect run_command("cleanup store").exit_code == 0
     expect names_in("store/generations")
-      == ["000002-after-000001", "000003-after-000002", "000004-after-000003"]
+      == with_records(["000002-after-000001", "000003-after-000002", "000004-after-000003"])
   })
 }
 

@@ -1,25 +1,31 @@
 // The folder that timetables are published in:
 //
-//     current                  a link to the live generation
-//     .current.new             a link that's about to replace it
-//     generations/NAME/        one whole timetable, which never changes while it has that name
-//     generations/.incoming/   one that's being copied and checked
-//     generations/.old-NAME/   one that's being deleted
+//     current                   a link to the live generation
+//     .current.new              a link that's about to replace it
+//     generations/NAME/         one whole timetable, which never changes while it has that name
+//     generations/.incoming/    one that's being copied and checked
+//     generations/.old-NAME/    one that's being deleted
+//     generations/.record-NAME  what NAME was published with, which is there before it and after it
+//     generations/.record.new   a record that's being written
 //
 // Whoever changes a store holds an exclusive lock on its top folder. Readers never wait for that.
 import file_details
 import io
+import json
 import system
 import ./folders
 import ./generations { Generation, History }
 import ./holders { Holder }
-import ./timetable { Timetable }
+import ./records { Record }
+import ./timetable { Rejected, Timetable }
 
 const link = "current"
 const new_link = ".current.new"
 const shelf = "generations"
 const incoming = "generations/.incoming"
 const retired_prefix = ".old-"
+const record_prefix = ".record-"
+const new_record = "generations/.record.new"
 
 // The failure for a request that can't be met with the store as it is.
 pub data Refused { reason: Text }
@@ -93,6 +99,13 @@ pub fn Store.history(self) -> History {
 
 fn folder_of(generation: Generation) -> Text { "{shelf}/{generation.name()}" }
 
+fn record_file_of(generation: Generation) -> Text { "{shelf}/{record_prefix}{generation.name()}" }
+
+// Returns the generation that a name on the shelf is about, if the name has this prefix.
+fn named_after(prefix: Str, name: Str) -> Generation? {
+  generations.parse(try name.strip_prefix(prefix))
+}
+
 spec fn was_opened_at(folder: io.Folder, top: io.Folder, path: Str) -> Bool {
   any io.Folder.subfolder(parent, name) returned opened {
     identical(parent, top) and name == path and identical(opened, folder)
@@ -114,8 +127,7 @@ fn is_generation(name: Str) -> Bool { generations.parse(name) is not none }
 
 // Whether a name on the shelf is that of a folder that's being filled or emptied.
 fn is_working(name: Str) -> Bool {
-  "{shelf}/{name}" == incoming
-    or (name.strip_prefix(retired_prefix) is some(rest) and is_generation(rest))
+  "{shelf}/{name}" == incoming or named_after(retired_prefix, name) is not none
 }
 
 // Returns the names by which a real path passes through the shelf of this store, or of any other.
@@ -174,6 +186,7 @@ pub fn Store.publish(self, drop: io.Folder) -> (Generation, Timetable) {
       and Store.discard(self, incoming) returned _
       and folders.copy_all never called
       and folders.check never called
+      and folders.checksums never called
       and io.Folder.sync_tree never called
   }
 
@@ -189,6 +202,15 @@ pub fn Store.publish(self, drop: io.Folder) -> (Generation, Timetable) {
           and io.Folder.sync_tree(staged, "") returned _
       }
       and after folders.copy_all returned _ { Store.discard never called }
+  }
+
+  // By then, that name has a record of the copy's files.
+  claim before io.Folder.rename_new(_, _, to, _, _) {
+    any Store.save_record(_, generation, record) returned _ {
+      to == folder_of(generation) and any folders.checksums(staged) returned found {
+        folders.copy_all(drop, staged) returned _ and identical(record.files, found)
+      }
+    }
   }
 
   // That name is the one that goes live, and it says which generation was live until now.
@@ -209,6 +231,7 @@ pub fn Store.publish(self, drop: io.Folder) -> (Generation, Timetable) {
     io.Folder.make_folders,
     folders.copy_all,
     io.Folder.sync_tree,
+    Store.save_record,
     io.Folder.rename_new,
     Store.make_live,
   ]
@@ -218,7 +241,7 @@ pub fn Store.publish(self, drop: io.Folder) -> (Generation, Timetable) {
   }
 
   @discard(incoming)
-  checked = @stage(drop) catch e {
+  checked = @stage(drop, generation) catch e {
     // The first failure is the one to report. If this fails too, the next publish tries again.
     @discard(incoming) catch _ {}
     fail e
@@ -230,13 +253,58 @@ pub fn Store.publish(self, drop: io.Folder) -> (Generation, Timetable) {
 }
 
 // It's the copy that's checked, since the scheduler can still change the original.
-fn Store.stage(self, drop: io.Folder) -> Timetable {
+fn Store.stage(self, drop: io.Folder, generation: Generation) -> Timetable {
   @top.make_folders(incoming, durable: false)
   staged = @top.subfolder(incoming)
   folders.copy_all(drop, staged)
   checked = folders.check(staged)
   staged.sync_tree()
+  @save_record(generation, Record { files: folders.checksums(staged) })
   checked
+}
+
+// A plain `save` would choose its own name for the draft, and cleanup has to know it.
+fn Store.save_record(self, generation: Generation, record: Record) {
+  // It's written and flushed as a draft, and takes its name in one step.
+  claim before io.Folder.remove(top, path, _) { identical(top, @top) and path == new_record }
+  claim before io.Folder.stage(top, _, bytes, at, _, durable, drafts) {
+    identical(top, @top)
+      and bytes == json.encode(record).bytes
+      and at == new_record
+      and durable
+      and drafts is none
+  }
+
+  claim before io.Folder.rename(top, from, to, durable, into) {
+    identical(top, @top)
+      and from == new_record
+      and to == record_file_of(generation)
+      and durable
+      and into is none
+      and io.Folder.stage returned _
+  }
+
+  claim succeeds == io.Folder.rename returned _
+  claim never uses files except [io.Folder.remove, io.Folder.stage, io.Folder.rename]
+
+  @top.remove(new_record, durable: false)
+  @top.stage(record_file_of(generation), json.encode(record), at: new_record, mode: 0o444)
+  @top.rename(new_record, record_file_of(generation))
+}
+
+fn Store.record_of(self, generation: Generation) -> Record? {
+  // One that can't be read never passes for one that isn't there.
+  claim if succeeds and result is none {
+    io.Folder.read(@top, record_file_of(generation)) failed io.Error { reason: :missing, .. }
+  }
+
+  file = record_file_of(generation)
+  saved = @top.read(file) catch io.Error { reason: :missing, .. } { return none }
+  json.decode_saved<Record>(saved) catch _ {
+    fail Refused {
+      reason: "{@top.name_of(file)} is damaged, so {generation.name()} can't be checked",
+    }
+  }
 }
 
 // Goes back to the generation that the live one replaced, and returns it.
@@ -245,6 +313,18 @@ pub fn Store.roll_back(self) -> Generation {
   claim before Store.make_live(_, target) {
     any Store.history(_) returned history { history.live?.previous == target.number }
       and any folders.check(folder) returned _ { was_opened_at(folder, @top, folder_of(target)) }
+  }
+
+  // If it has a record, it has just the files that are in it.
+  claim before Store.make_live(_, target) {
+    any Store.record_of(_, generation) returned saved {
+      generation == target
+        and if saved is some(record) {
+          any folders.checksums(folder) returned found {
+            was_opened_at(folder, @top, folder_of(target)) and found == record.files
+          }
+        }
+    }
   }
 
   claim if succeeds { Store.make_live(self, result) returned _ }
@@ -256,7 +336,13 @@ pub fn Store.roll_back(self) -> Generation {
     else fail Refused { reason: "there is nothing to go back to from {live.name()}" }
 
   // It passed once, but somebody may have meddled with it since.
-  _ = folders.check(@top.subfolder(folder_of(earlier)))
+  folder = @top.subfolder(folder_of(earlier))
+  if @record_of(earlier) is some(record) {
+    problems = records.differences(record.files, folders.checksums(folder))
+    if not problems.is_empty() { fail Rejected { problems } }
+  }
+
+  _ = folders.check(folder)
   @make_live(earlier)
   earlier
 }
@@ -312,7 +398,18 @@ pub fn Store.clean_up(self) -> List<(Text, Outcome)> {
   // a generation that's about to be removed.
   claim before Store.remove_unless_held(_, _) { io.Folder.sync(@top, "") returned _ }
 
-  claim before io.Folder.remove(top, path, _) { identical(top, @top) and path == new_link }
+  // Apart from drafts, the only files that go by themselves are records of what's no longer there.
+  claim before io.Folder.remove(top, path, _) {
+    identical(top, @top)
+      and (path == new_link
+        or path == new_record
+        or any Store.history(_) returned history {
+          io.Folder.sync(@top, shelf) returned _ and any generation: Generation {
+            path == record_file_of(generation) and not history.all.has(generation)
+          }
+        })
+  } except [Store.remove_unless_held]
+
   claim never uses files except [
     files.read,
     io.Folder.sync,
@@ -325,6 +422,7 @@ pub fn Store.clean_up(self) -> List<(Text, Outcome)> {
   if history.live is none { fail nothing_published(@top) }
   @top.sync()
 
+  @clear_stray_records(history)
   var outcomes = @clear_leftovers()
   for at, generation in history.all {
     invariant every earlier in history.all[..at] {
@@ -339,7 +437,18 @@ pub fn Store.clean_up(self) -> List<(Text, Outcome)> {
   outcomes
 }
 
-// Removes what killed runs have left.
+// Removes each record whose generation has gone, or never came.
+fn Store.clear_stray_records(self, history: History) {
+  // A killed run may not have synced, and a power cut must not bring a folder back with no record.
+  @top.sync(shelf)
+  for name in @top.list_names(shelf) {
+    if "{shelf}/{name}" == new_record { @top.remove(new_record) }
+    generation = named_after(record_prefix, name) else continue
+    if not history.all.has(generation) { @top.remove(record_file_of(generation)) }
+  }
+}
+
+// Removes the link and the folders that killed runs have left.
 fn Store.clear_leftovers(self) -> List<(Text, Outcome)> {
   var outcomes = List<(Text, Outcome)>()
   if @top.stat(new_link)?.kind == :link {
@@ -376,12 +485,17 @@ fn Store.remove_unless_held(self, generation: Generation) -> Outcome {
     identical(top, @top) and is_working_folder(path) and io.Folder.rename_new(to: path) returned _
   }
 
+  // Its record goes too, but not before it has lost its name.
+  claim before io.Folder.remove(top, path, _) {
+    identical(top, @top) and path == record_file_of(generation) and io.Folder.rename_new returned _
+  }
+
   // It's only kept if somebody has a lock on it.
   claim if succeeds {
     if result is :held {
       io.Folder.lock failed io.Error { reason: :busy, .. }
     } else {
-      result is :removed and io.Folder.remove_tree returned _
+      result is :removed and io.Folder.remove returned _ and io.Folder.remove_tree returned _
     }
   }
 
@@ -389,6 +503,7 @@ fn Store.remove_unless_held(self, generation: Generation) -> Outcome {
     files.read,
     io.Folder.lock,
     io.Folder.rename_new,
+    io.Folder.remove,
     io.Folder.remove_tree,
   ]
 
@@ -399,6 +514,7 @@ fn Store.remove_unless_held(self, generation: Generation) -> Outcome {
   // a reader that gets the lock next can tell that it came too late.
   retired = "{shelf}/{retired_prefix}{generation.name()}"
   @top.rename_new(folder_of(generation), retired)
+  @top.remove(record_file_of(generation))
   @top.remove_tree(retired)
   :removed
 }

@@ -69,4 +69,6 @@ assert ferry("publish", "store", boats[1]).returncode == 0
 assert ferry("cleanup", "store").returncode == 0
 assert read() == boats[1]
 assert sorted(os.listdir("store")) == ["current", "generations"]
-assert len(os.listdir("store/generations")) <= 3, os.listdir("store/generations")
+names = sorted(os.listdir("store/generations"))
+kept = [name for name in names if not name.startswith(".")]
+assert len(kept) <= 3 and names == [f".record-{name}" for name in kept] + kept, names

@@ -1,0 +1,29 @@
+// What's kept beside a generation, to tell later whether it's still as it was published.
+import json { Json }
+
+// The SHA-256 of each file in a timetable, by its path. A link, a pipe or a device has none.
+pub type Checksums = Map<Text, Text?>
+
+pub data Record { files: Checksums }
+
+pub Record is Json { is_saved = true }
+
+// Returns a line for each file that's missing, changed or added.
+pub fn differences(published: Checksums, found: Checksums) -> List<Text> {
+  claim result.is_empty() == (found == published)
+
+  var lines = List<Text>()
+  for name, checksum in published {
+    if not found.has(name) {
+      lines.push("{name} is missing")
+    } else if found[name] != checksum {
+      lines.push("{name} has changed")
+    }
+  }
+
+  for name, _ in found {
+    if not published.has(name) { lines.push("{name} was added") }
+  }
+
+  lines
+}
