@@ -582,6 +582,19 @@ test "cleanup keeps the live timetable, two spares and what isn't its own" with 
   })
 }
 
+test "a backup that's named by its date is neither counted nor removed" with scenarios {
+  with_drops(() => {
+    publish_each(["a"])
+    write_drop("store/generations/20270106")
+    before = tree_in("store/generations/20270106")
+    published = run_command("publish store b")
+    expect run_command("cleanup store") == CommandResult {}
+    expect tree_in("store/generations/20270106") == before
+    expect published.stdout == "published 000002-after-000001: 2 sailings, 1 boat\n"
+    expect run_command("status store").stdout == "000001 spare\n000002-after-000001 live\n"
+  })
+}
+
 test "cleanup leaves a folder whose name is only like one of its own" with scenarios {
   with_drops(() => {
     publish_each(["a", "b", "c"])
