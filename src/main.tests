@@ -595,6 +595,95 @@ test "a backup that's named by its date is neither counted nor removed" with sce
   })
 }
 
+table Step  | arguments: Str {
+  publish   | "publish STORE a"
+  publish_b | "publish STORE b"
+  rollback  | "rollback STORE"
+  cleanup   | "cleanup STORE"
+}
+
+// Some of these are the numbers of generations, past, present or to come.
+const own_names: List<Text> = [
+  "000001", "000002", "000003", "000005", "060127", "20270106", "9223372036854775807",
+]
+
+// Runs a command on the store and on its twin, which has no folders of the scheduler's. Before it,
+// the scheduler takes each of those names that's free.
+fn expect_like_twin(arguments: Str, edit own: List<Text>) {
+  for name in own_names {
+    if names_in("store/generations").has(name) { continue }
+    main_host().run_function(() => {
+      io.make_folders("store/generations/{name}/sailings")
+      for file in ["fleet.csv", "sailings/out.csv", "sailings/back.csv"] {
+        (from, to): (Path, Path) = ("e", "store/generations/{name}")
+        io.copy_file(
+          from.inside(file) else panic("it's inside"),
+          to.inside(file) else panic("it's inside"),
+        )
+      }
+    })
+
+    own.push(name)
+  }
+
+  for command in [arguments, "status STORE"] {
+    expect run_command(command.replace("STORE", "store"))
+      == run_command(command.replace("STORE", "twin"))
+  }
+
+  expect tree_in("store/current") == tree_in("twin/current")
+  for name in own { expect tree_in("store/generations/{name}") == tree_in("e") }
+}
+
+test "numbered folders of the scheduler's make no difference to any command" (steps: List<Step>)
+    with scenarios {
+  set_time_limit(120s)
+  with_drops(() => {
+    for top in ["store", "twin"] { expect run_command("publish {top} a").exit_code == 0 }
+
+    // After the drawn steps, these free the first numbers, and then try to go back to them.
+    ending: List<Step> = [
+      :publish,
+      :publish,
+      :publish_b,
+      :publish,
+      :cleanup,
+      :rollback,
+      :rollback,
+      :rollback,
+      :cleanup,
+    ]
+    var own = List<Text>()
+    for step in steps.first_items(6) + ending { expect_like_twin(step.arguments, edit own) }
+  })
+}
+
+test "a folder that takes a generation's name after an interrupted cleanup is kept" with scenarios {
+  with_drops(() => {
+    publish_each(["a", "b", "c", "d"])
+    _ = simulate(() => run_command("cleanup store"))
+    power_loss()
+    is_free = not names_in("store/generations").has("000001")
+    if is_free { write_file("store/generations/000001/fleet.csv", "mine") }
+    for _ in 0..2 { expect run_command("cleanup store").exit_code == 0 }
+    expect read_file("store/generations/000001/fleet.csv") == if is_free { "mine" } else { none }
+  })
+}
+
+test "a first publish passes over a name that's taken, even after one was interrupted"
+    with scenarios {
+  with_drops(() => {
+    _ = simulate(() => run_command("publish store a"))
+    power_loss()
+    is_free = not main_host().run_function(() => io.exists("store/generations/000001"))
+    if is_free { write_file("store/generations/000001/fleet.csv", "mine") }
+    expect run_command("publish store b").stdout.starts_with("published 000002")
+    publish_each(["c", "d"])
+    for _ in 0..2 { expect run_command("cleanup store").exit_code == 0 }
+    expect read_file("store/generations/000001/fleet.csv") == if is_free { "mine" } else { none }
+  })
+}
+
 test "cleanup leaves a folder whose name is only like one of its own" with scenarios {
   with_drops(() => {
     publish_each(["a", "b", "c"])
