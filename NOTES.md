@@ -3,7 +3,6 @@
 ## Open questions
 - **Which clock are the times on?** The spec doesn't say. A timetable is judged as if all of its times were on one clock that never goes back. A fleet that crosses a time zone, or sails in the hour that's repeated each autumn, has to write its times in one offset, such as UTC.
 - **Must a new timetable pick up where the last one left the boats?** Each one is judged alone, from the starting ports that it gives, since a new timetable may replace days that the old one covered.
-- **May people keep folders of their own in generations/?** Cleanup goes by names, so a backup called `generations/20270106` is removed after the next publish. Telling it apart needs a marker or new names, which existing stores don't have.
 - **Do users who only read have to be kept from blocking others?** Anyone who can read a store can hold up publishing with `flock STORE`, or new readers with `flock STORE/current`. Stopping the first needs a private lock file, which older copies of `ferry` wouldn't take.
 - **Does any reader need descriptors 3 to 10, or exactly one INT?** `read STORE cmd 3>log` doesn't pass 3 on, and the alternative is to give the lock no fixed number. The wrapper can't tell who sent a signal, so at a terminal `kill -INT` on it does nothing, and with input and errors redirected, Ctrl-C reaches the command twice.
 
@@ -15,6 +14,8 @@
 5. Cleanup never removes the live timetable, a spare, or one that somebody holds. It removes the old ones that nobody holds, and names the processes that keep the rest.
 6. A rollback goes to the timetable that was live before this one was published, and never to one that was withdrawn or never went live.
 7. A rollback to a generation that has a record of its files gives readers exactly those files, or is refused.
+8. A folder whose name is only a number, and that `ferry` didn't make, is never listed, removed or made live, within the limit that README.md gives.
+9. A store that was written before there were records, or that's copied whole or moved, still publishes, reads, rolls back and cleans up.
 
 ## Other rules
 - A boat may leave in the minute that it arrives, and a sailing may end where it began.
@@ -31,7 +32,7 @@
 - After a kill, or a message that a generation "may be live", look at `status` before repeating a rollback, since each one goes a step further back.
 - Publish, rollback, cleanup and status wait their turn. A reader never waits for them, but does wait while some other program has an exclusive lock on the live generation.
 - Cleanup exits with 0 when it has to keep a generation. It removes what killed runs have left, and nothing that it doesn't recognize. With no `current` link, it removes nothing.
-- Cleanup recognizes things by name. Those are a link called `.current.new`, and in generations/, `.incoming`, a generation's name, and such a name after `.old-`. A generation's name is a number of six digits or more, which may be followed by `-after-` and a lower one.
+- Cleanup recognizes things by name. Those are a link called `.current.new`, and in generations/, `.incoming`, `.record.new`, a generation, and a generation's name after `.old-` or `.record-`. Such a name is a number of six digits or more, which may be followed by `-after-` and a lower one. Cleanup prints no line for a record.
 - Cleanup names the wrapper, its command and any process that has inherited the lock. Of another user's reader, anyone but root sees only the wrapper.
 - A reader's command has the lock as descriptor 10, so a process that it leaves running keeps the generation too, unless that descriptor is closed or unlocked. The wrapper has a lock of its own until the command ends, so a command that waits to make descriptor 10 exclusive waits forever. It doesn't inherit descriptors 3 to 9, or variables whose names begin with `STET_`.
 - The wrapper passes on TERM, HUP, USR1 and USR2. It passes on INT and QUIT unless its input or its errors are a terminal, which sends those to the command itself. A signal that's sent to the whole process group may arrive twice. If the wrapper is killed, so is its command.

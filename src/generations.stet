@@ -1,7 +1,8 @@
 // The names of generations, and which of them are still needed.
 //
 // A generation's name says which one was live when it was published, as in 000007-after-000004. So
-// the history is in the names and the link, and there's no record that a crash could leave behind.
+// the history is in the names and the link. One that came after none has only a number, as somebody
+// else's folder may, so it takes a record to show that it's a generation.
 
 pub type Number = Int where it >= 1
 
@@ -33,7 +34,76 @@ fn parse_number(digits: Str) -> Number? { Number.of(try digits.to_int()) }
 
 // What a store has in it. `all` may include some that were withdrawn by a rollback, or that never
 // went live because their publisher was killed.
-pub data History { live: Generation?, all: List<Generation> }
+pub data History {
+  live: Generation?,
+  all: List<Generation>,
+  older: List<Generation> = [],    // those of `all` that are from before there were records
+  foreign: List<Generation> = [],  // the names that other people's folders have taken
+}
+
+// What a store seems to have in it, going by names alone.
+pub data Shelf {
+  live: Generation?,
+  named: List<Generation>,
+  recorded: Set<Generation>,
+  set_aside: Set<Generation>,  // each one's own folder is elsewhere, so its name is free for anyone
+}
+
+// Whether the store was last published in before there were records.
+fn Shelf.is_older(self) -> Bool {
+  if @live is some(live) { return not @recorded.has(live) }
+  @named.any(one => one.previous is not none and not @recorded.has(one))
+}
+
+fn Shelf.vouches_for(self, one: Generation) -> Bool {
+  one.previous is not none or one == @live or (@recorded.has(one) and not @set_aside.has(one))
+}
+
+// Tells the generations from other people's folders.
+pub fn Shelf.history(self) -> History {
+  claim result.live == @live
+  claim every one: Generation {
+    @named.has(one) == (result.all.has(one) or result.foreign.has(one))
+  }
+
+  // A folder with only a number and no record is never one that cleanup may remove, unless it's an
+  // older store's 000001.
+  claim every one in result.all {
+    if one.previous is none and not @recorded.has(one) and one != @live {
+      @is_older() and (one.number == 1 or result.role(one) is :spare)
+    }
+  }
+
+  // None of this program's own is disowned.
+  claim every one in result.foreign {
+    one.previous is none
+      and one != @live
+      and (@set_aside.has(one) or not @recorded.has(one))
+      and not (@is_older() and one.number == 1)
+  }
+
+  claim every one: Generation {
+    result.older.has(one) == (@is_older() and result.all.has(one) and not @recorded.has(one))
+  }
+
+  // Where two folders have a spare's number, it's the one that's vouched for.
+  is_older = @is_older()
+  certain = @named.filter(one => @vouches_for(one))
+  possible = @named.filter(one => is_older or @recorded.has(one))
+  spares = History { live: @live, all: certain + possible }.spares()
+
+  var history = History { live: @live, all: [] }
+  for one in @named {
+    if @vouches_for(one) or spares.has(one) or (is_older and one.number == 1) {
+      history.all.push(one)
+      if is_older and not @recorded.has(one) { history.older.push(one) }
+    } else {
+      history.foreign.push(one)
+    }
+  }
+
+  history
+}
 
 // The failure for a store in which somebody has made a folder with the highest number of all.
 pub data NoNumberLeft { highest: Int }
@@ -44,16 +114,32 @@ pub fn History.next(self) -> Generation {
     result.previous == @live?.number and every other in @all { other.number < result.number }
   }
 
+  // Somebody else's folder only matters if it has the very name that's needed.
+  claim if succeeds {
+    not @foreign.has(result)
+      and (result.number == 1
+        or @live?.number == result.number - 1
+        or any other in @all { other.number == result.number - 1 }
+        or any other in @foreign {
+          other.number == result.number - 1 and other.previous == result.previous
+        })
+  }
+
   claim if fails {
-    @live?.number == Int.max_value() or any other in @all { other.number == Int.max_value() }
+    @live?.number == Int.max_value()
+      or any other in @all + @foreign { other.number == Int.max_value() }
   }
 
   claim never panics
 
   var highest: Int = @live?.number else 0
   for other in @all { highest = max(highest, other.number) }
-  number = highest.checked_add(1) else fail NoNumberLeft { highest }
-  Generation { number, previous: @live?.number }
+  loop {
+    number = highest.checked_add(1) else fail NoNumberLeft { highest }
+    next = Generation { number, previous: @live?.number }
+    if not @foreign.has(next) { return next }
+    highest = number
+  }
 }
 
 // Returns the generation that was live when this one was published, if it's still there.

@@ -19,6 +19,46 @@ test "a number isn't used again after a rollback" {
   expect History { live: first, all: [second, first] }.next().name() == "000003-after-000001"
 }
 
+fn all_of(names: Str) -> List<Generation> {
+  names.words().map(name => parse(name) else panic("it's a generation's name"))
+}
+
+// Returns the generations among some folders, of which the last is live unless there's no link.
+fn counted(named: Str, recorded: Str = "", set_aside: Str = "", has_link: Bool = true) -> Text {
+  shelf = Shelf {
+    live: if has_link { all_of(named).last() } else { none },
+    named: all_of(named),
+    recorded: Set.of(all_of(recorded)),
+    set_aside: Set.of(all_of(set_aside)),
+  }
+
+  shelf.history().all.map(one => one.name()).join(" ")
+}
+
+test "an older store counts 000001, the live one and its spares, and no other plain number" {
+  expect counted("000001 060127 20270106 000007") == "000001 000007"
+  expect counted("000002 000003-after-000002 000004-after-000003")
+    == "000002 000003-after-000002 000004-after-000003"
+  expect counted("000002 000003-after-000002 000004-after-000003 000005-after-000004")
+    == "000003-after-000002 000004-after-000003 000005-after-000004"
+}
+
+test "with no link, 000001 needs a record or an older generation beside it" {
+  expect counted("000001", has_link: false) == ""
+  expect counted("000001", recorded: "000001", has_link: false) == "000001"
+  expect counted("000001 000002-after-000001", has_link: false) == "000001 000002-after-000001"
+}
+
+test "a stray .old- folder doesn't cost a store its spare" {
+  both = "000001 000002-after-000001"
+  expect counted(both, recorded: both, set_aside: both) == both
+}
+
+test "a publish passes over just the names that are taken" {
+  expect History { live: none, all: [], foreign: all_of("000001 000002 000004") }.next().name()
+    == "000003"
+}
+
 type Step = publish | killed_publish | roll_back | clean_up
 
 // The model is a stack of the timetables that have gone live and haven't been withdrawn.

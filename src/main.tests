@@ -154,7 +154,7 @@ test "publish replaces no link or file but its own, and doesn't copy itself" wit
 test "a folder that has taken the last number is named, and nothing is published" with scenarios {
   with_drops(() => {
     publish_each(["a"])
-    write_file("store/generations/9223372036854775807/keep", "")
+    write_file("store/generations/9223372036854775807-after-000001/keep", "")
     expect run_command("publish store b")
       == refusal("there is no number after that of generations/9223372036854775807")
     expect is_live("a")
@@ -681,6 +681,48 @@ test "a first publish passes over a name that's taken, even after one was interr
     publish_each(["c", "d"])
     for _ in 0..2 { expect run_command("cleanup store").exit_code == 0 }
     expect read_file("store/generations/000001/fleet.csv") == if is_free { "mine" } else { none }
+  })
+}
+
+// Makes a store as it was before there were records. The last of these folders is the live one.
+fn write_older_store(names: [Str]) {
+  for name in names { write_drop("store/generations/{name}") }
+  live = "generations/{names[names.size - 1]}"
+  main_host().run_function(() => {
+    file_details.make_symlink_below(io.Folder.open_to_edit("store"), "current", live)
+    io.sync_tree(".")
+  })
+}
+
+test "an older store keeps its generations and the scheduler's folders, whatever interrupts it"
+    with scenarios {
+  with_drops(() => {
+    // Its first publish was killed, so the second has only a number too.
+    write_older_store(["060127", "20270106", "000001", "000002", "000003-after-000002"])
+    listed = "000001 old\n000002 spare\n000003-after-000002 live\n"
+    expect run_command("status store").stdout == listed
+
+    _ = simulate(() => run_command("publish store a"))
+    power_loss()
+    expect run_command("status store").stdout.starts_with("000001 old\n000002 spare\n")
+    publish_each(["b", "c", "d"])
+    expect run_command("cleanup store").exit_code == 0
+    expect names_in("store/generations").filter(name => not name.contains("-after-"))
+      == ["060127", "20270106"]
+  })
+}
+
+test "an older store that a backup has renumbered carries on from its live generation"
+    with scenarios {
+  with_drops(() => {
+    write_older_store([
+      "20270106", "20270107", "20270108", "20270108-after-20270107", "20270109-after-20270108",
+    ])
+    expect run_command("cleanup store") == CommandResult {}
+    expect run_command("publish store a").stdout.starts_with("published 20270110-after-20270109")
+    for name in ["20270109-after-20270108", "20270108-after-20270107", "20270107"] {
+      expect run_command("rollback store").stdout == "rolled back to {name}\n"
+    }
   })
 }
 

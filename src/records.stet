@@ -1,10 +1,12 @@
-// What's kept beside a generation, to tell later whether it's still as it was published.
+// What's kept beside a generation, to show that this program made it, and with which files.
 import json { Json }
 
 // The SHA-256 of each file in a timetable, by its path. A link, a pipe or a device has none.
 pub type Checksums = Map<Text, Text?>
 
-pub data Record { files: Checksums }
+pub type Record =
+  | files(Checksums)
+  | older  // it was published before there were records, so its files aren't known
 
 pub Record is Json { is_saved = true }
 

@@ -4,9 +4,12 @@
 //     .current.new              a link that's about to replace it
 //     generations/NAME/         one whole timetable, which never changes while it has that name
 //     generations/.incoming/    one that's being copied and checked
-//     generations/.old-NAME/    one that's being deleted
-//     generations/.record-NAME  what NAME was published with, which is there before it and after it
+//     generations/.old-NAME/    one that's being deleted, or is waiting for its record
+//     generations/.record-NAME  shows that this program made NAME, and with which files
 //     generations/.record.new   a record that's being written
+//
+// A record comes and goes while its folder is set aside as .old-NAME. So no crash parts a
+// generation from its record, or leaves one that vouches for whichever folder takes the name next.
 //
 // Whoever changes a store holds an exclusive lock on its top folder. Readers never wait for that.
 import file_details
@@ -14,7 +17,7 @@ import io
 import json
 import system
 import ./folders
-import ./generations { Generation, History }
+import ./generations { Generation, History, Shelf }
 import ./holders { Holder }
 import ./records { Record }
 import ./timetable { Rejected, Timetable }
@@ -79,25 +82,47 @@ pub fn Store.open_to_read(path: Path) -> Store {
 }
 
 pub fn Store.history(self) -> History {
-  // It has what the link leads to, and leaves out no generation that's on the shelf.
+  claim if succeeds {
+    any Store.survey(_) returned found { result == found.history() }
+  }
+
+  @survey().history()
+}
+
+fn Store.survey(self) -> Shelf {
+  // It has what the link leads to, and just the names and the records that are on the shelf.
   claim if succeeds {
     live_in(@top) returned result.live and any io.Folder.list_names(top, path) returned names {
       identical(top, @top) and path == shelf and every generation: Generation {
-        result.all.has(generation) == names.has(generation.name())
+        result.named.has(generation) == names.has(generation.name())
+          and result.recorded.has(generation) == names.has("{record_prefix}{generation.name()}")
+          and result.set_aside.has(generation) == names.has("{retired_prefix}{generation.name()}")
       }
     }
   }
 
   names = @top.list_names(shelf)
-  all = names.filter_map(name => generations.parse(name))
-  prove every generation: Generation { all.has(generation) == names.has(generation.name()) } by {
+  Shelf {
+    live: live_in(@top),
+    named: all_named_after("", names).sorted_by(generation => generation.number),
+    recorded: Set.of(all_named_after(record_prefix, names)),
+    set_aside: Set.of(all_named_after(retired_prefix, names)),
+  }
+}
+
+fn all_named_after(prefix: Str, names: [Text]) -> List<Generation> {
+  claim every generation: Generation {
+    result.has(generation) == names.has("{prefix}{generation.name()}")
+  } by {
     generations.name_reads_back(generation)
   }
 
-  History { live: live_in(@top), all: all.sorted_by(generation => generation.number) }
+  names.filter_map(name => named_after(prefix, name))
 }
 
 fn folder_of(generation: Generation) -> Text { "{shelf}/{generation.name()}" }
+
+fn aside_of(generation: Generation) -> Text { "{shelf}/{retired_prefix}{generation.name()}" }
 
 fn record_file_of(generation: Generation) -> Text { "{shelf}/{record_prefix}{generation.name()}" }
 
@@ -190,10 +215,11 @@ pub fn Store.publish(self, drop: io.Folder) -> (Generation, Timetable) {
       and io.Folder.sync_tree never called
   }
 
-  // Only that copy gets a generation's name, and only once it has passed and is on the disk.
-  claim before io.Folder.rename_new(top, from, _, durable, into) {
+  // Only that copy is renamed, and only once it has passed and is on the disk.
+  claim before io.Folder.rename_new(top, from, to, durable, into) {
     identical(top, @top)
-      and from == incoming
+      and (from == incoming and is_working_folder(to)
+        or io.Folder.rename_new(@top, incoming, from) returned _)
       and durable
       and into is none
       and any folders.copy_all(original, staged) returned _ {
@@ -204,13 +230,32 @@ pub fn Store.publish(self, drop: io.Folder) -> (Generation, Timetable) {
       and after folders.copy_all returned _ { Store.discard never called }
   }
 
-  // By then, that name has a record of the copy's files.
-  claim before io.Folder.rename_new(_, _, to, _, _) {
-    any Store.save_record(_, generation, record) returned _ {
-      to == folder_of(generation) and any folders.checksums(staged) returned found {
-        folders.copy_all(drop, staged) returned _ and identical(record.files, found)
+  // It only gets a generation's name once that name has a record of the copy's files.
+  claim before io.Folder.rename_new(_, from, to, _, _) {
+    from == incoming
+      or any Store.save_record(_, generation, record) returned _ {
+        to == folder_of(generation) and any folders.checksums(staged) returned found {
+          folders.copy_all(drop, staged) returned _ and record == :files(found)
+        }
       }
+  }
+
+  // No record is replaced or removed but that of the name which is about to be used.
+  claim before Store.save_record(_, target, record) {
+    any Store.history(_) returned history {
+      if record is :older { history.older.has(target) } else { is_unused(target, history) }
     }
+  }
+
+  claim before io.Folder.remove(top, path, _) {
+    identical(top, @top)
+      and (path == new_link
+        or path == new_record
+        or any Store.history(_) returned history {
+          any target: Generation {
+            path == record_file_of(target) and is_unused(target, history)
+          }
+        })
   }
 
   // That name is the one that goes live, and it says which generation was live until now.
@@ -228,6 +273,7 @@ pub fn Store.publish(self, drop: io.Folder) -> (Generation, Timetable) {
   claim never uses files except [
     files.read,
     Store.discard,
+    io.Folder.remove,
     io.Folder.make_folders,
     folders.copy_all,
     io.Folder.sync_tree,
@@ -236,30 +282,49 @@ pub fn Store.publish(self, drop: io.Folder) -> (Generation, Timetable) {
     Store.make_live,
   ]
 
-  generation = @history().next() catch generations.NoNumberLeft(e) {
+  history = @history()
+  generation = history.next() catch generations.NoNumberLeft(e) {
     fail Refused { reason: "there is no number after that of {shelf}/{e.highest}" }
   }
 
-  @discard(incoming)
-  checked = @stage(drop, generation) catch e {
+  @discard_attempt(generation)
+  checked = @stage(drop, generation, history.older) catch e {
     // The first failure is the one to report. If this fails too, the next publish tries again.
-    @discard(incoming) catch _ {}
+    @discard_attempt(generation) catch _ {}
     fail e
   }
 
-  @top.rename_new(incoming, folder_of(generation))
+  @top.rename_new(aside_of(generation), folder_of(generation))
   @make_live(generation)
   (generation, checked)
 }
 
+spec fn is_unused(generation: Generation, history: History) -> Bool {
+  not history.all.has(generation) and not history.foreign.has(generation)
+}
+
+// Removes all that's left of an attempt to publish this generation.
+fn Store.discard_attempt(self, generation: Generation) {
+  @discard(incoming)
+  @top.remove(record_file_of(generation))
+  @discard(aside_of(generation))
+}
+
 // It's the copy that's checked, since the scheduler can still change the original.
-fn Store.stage(self, drop: io.Folder, generation: Generation) -> Timetable {
+fn Store.stage(self, drop: io.Folder, generation: Generation, older: [Generation]) -> Timetable {
   @top.make_folders(incoming, durable: false)
   staged = @top.subfolder(incoming)
   folders.copy_all(drop, staged)
   checked = folders.check(staged)
   staged.sync_tree()
-  @save_record(generation, Record { files: folders.checksums(staged) })
+  files = folders.checksums(staged)
+
+  // The store stops being an older one when the live generation has a record. They're in order, so
+  // by then all those that only have a number have theirs.
+  for earlier in older { @save_record(earlier, :older) }
+
+  @top.rename_new(incoming, aside_of(generation))
+  @save_record(generation, :files(files))
   checked
 }
 
@@ -315,13 +380,13 @@ pub fn Store.roll_back(self) -> Generation {
       and any folders.check(folder) returned _ { was_opened_at(folder, @top, folder_of(target)) }
   }
 
-  // If it has a record, it has just the files that are in it.
+  // If its record lists files, it has just those.
   claim before Store.make_live(_, target) {
     any Store.record_of(_, generation) returned saved {
       generation == target
-        and if saved is some(record) {
+        and if saved is some(:files(published)) {
           any folders.checksums(folder) returned found {
-            was_opened_at(folder, @top, folder_of(target)) and found == record.files
+            was_opened_at(folder, @top, folder_of(target)) and found == published
           }
         }
     }
@@ -337,8 +402,8 @@ pub fn Store.roll_back(self) -> Generation {
 
   // It passed once, but somebody may have meddled with it since.
   folder = @top.subfolder(folder_of(earlier))
-  if @record_of(earlier) is some(record) {
-    problems = records.differences(record.files, folders.checksums(folder))
+  if @record_of(earlier) is some(:files(published)) {
+    problems = records.differences(published, folders.checksums(folder))
     if not problems.is_empty() { fail Rejected { problems } }
   }
 
@@ -512,10 +577,9 @@ fn Store.remove_unless_held(self, generation: Generation) -> Outcome {
 
   // It loses its name in one step. So a crash can't leave part of a timetable under that name, and
   // a reader that gets the lock next can tell that it came too late.
-  retired = "{shelf}/{retired_prefix}{generation.name()}"
-  @top.rename_new(folder_of(generation), retired)
+  @top.rename_new(folder_of(generation), aside_of(generation))
   @top.remove(record_file_of(generation))
-  @top.remove_tree(retired)
+  @top.remove_tree(aside_of(generation))
   :removed
 }
 
