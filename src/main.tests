@@ -417,6 +417,22 @@ test "a record that's damaged stops a rollback, and nothing else" with scenarios
   })
 }
 
+test "a generation that has lost its record doesn't pass for an older one" with scenarios {
+  with_drops(() => {
+    publish_each(["a", "b", "c"])
+    record = "store/generations/.record-000002-after-000001"
+    remove_file(record)
+    if each(false, true) {
+      publish_each(["d"])
+      expect run_command("rollback store").exit_code == 0
+    }
+
+    expect run_command("rollback store")
+      == refusal("{record} is missing, so 000002-after-000001 can't be checked")
+    expect is_live("c")
+  })
+}
+
 // Leaves a store as it would be if it had been written before there were records.
 fn remove_records() {
   for name in names_in("store/generations") {

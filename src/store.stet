@@ -357,19 +357,27 @@ fn Store.save_record(self, generation: Generation, record: Record) {
   @top.rename(new_record, record_file_of(generation))
 }
 
-fn Store.record_of(self, generation: Generation) -> Record? {
-  // One that can't be read never passes for one that isn't there.
-  claim if succeeds and result is none {
-    io.Folder.read(@top, record_file_of(generation)) failed io.Error { reason: :missing, .. }
-  }
-
-  file = record_file_of(generation)
-  saved = @top.read(file) catch io.Error { reason: :missing, .. } { return none }
-  json.decode_saved<Record>(saved) catch _ {
-    fail Refused {
-      reason: "{@top.name_of(file)} is damaged, so {generation.name()} can't be checked",
+fn Store.record_of(self, generation: Generation) -> Record {
+  claim if succeeds {
+    any io.Folder.read(top, path, _) returned saved {
+      identical(top, @top)
+        and path == record_file_of(generation)
+        and any json.decode_saved<Record>(source) returned record {
+          source == saved and identical(record, result)
+        }
     }
   }
+
+  saved = @top.read(record_file_of(generation)) catch io.Error { reason: :missing, .. } {
+    fail @cannot_check(generation, "missing")
+  }
+
+  json.decode_saved<Record>(saved) catch _ { fail @cannot_check(generation, "damaged") }
+}
+
+fn Store.cannot_check(self, generation: Generation, state: Str) -> Refused {
+  file = @top.name_of(record_file_of(generation))
+  Refused { reason: "{file} is {state}, so {generation.name()} can't be checked" }
 }
 
 // Goes back to the generation that the live one replaced, and returns it.
@@ -380,16 +388,17 @@ pub fn Store.roll_back(self) -> Generation {
       and any folders.check(folder) returned _ { was_opened_at(folder, @top, folder_of(target)) }
   }
 
-  // If its record lists files, it has just those.
+  // Unless it's from before there were records, it has just the files that its record lists.
   claim before Store.make_live(_, target) {
-    any Store.record_of(_, generation) returned saved {
-      generation == target
-        and if saved is some(:files(published)) {
-          any folders.checksums(folder) returned found {
-            was_opened_at(folder, @top, folder_of(target)) and found == published
+    any Store.history(_) returned history { history.older.has(target) }
+      or any Store.record_of(_, generation) returned record {
+        generation == target
+          and if record is :files(published) {
+            any folders.checksums(folder) returned found {
+              was_opened_at(folder, @top, folder_of(target)) and found == published
+            }
           }
-        }
-    }
+      }
   }
 
   claim if succeeds { Store.make_live(self, result) returned _ }
@@ -402,7 +411,7 @@ pub fn Store.roll_back(self) -> Generation {
 
   // It passed once, but somebody may have meddled with it since.
   folder = @top.subfolder(folder_of(earlier))
-  if @record_of(earlier) is some(:files(published)) {
+  if not history.older.has(earlier) and @record_of(earlier) is :files(published) {
     problems = records.differences(published, folders.checksums(folder))
     if not problems.is_empty() { fail Rejected { problems } }
   }
