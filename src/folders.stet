@@ -135,7 +135,10 @@ pub fn checksums(folder: io.Folder) -> Checksums {
   }
 
   var found = Checksums()
-  for entry in folder.walk(enter: _ => true) {
+  entries = folder.walk(enter: _ => true)
+  for at, entry in entries {
+    invariant every done in entries[..at] { done.stat.kind is :folder or found.has(done.name) }
+
     if entry.stat.kind is :folder { continue }
     found[entry.name] = if entry.stat.kind is :file {
       checksum(folder.open(entry.name))

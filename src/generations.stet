@@ -66,11 +66,11 @@ pub fn Shelf.history(self) -> History {
     @named.has(one) == (result.all.has(one) or result.foreign.has(one))
   }
 
-  // A folder with only a number and no record is never one that cleanup may remove, unless it's an
-  // older store's 000001.
+  // With only a number and no record, a folder counts only if it's live, or is an older store's
+  // 000001 or spare.
   claim every one in result.all {
     if one.previous is none and not @recorded.has(one) and one != @live {
-      @is_older() and (one.number == 1 or result.role(one) is :spare)
+      @is_older() and (one.number == 1 or @is_spare_number(one.number))
     }
   }
 
@@ -92,17 +92,22 @@ pub fn Shelf.history(self) -> History {
   possible = @named.filter(one => is_older or @recorded.has(one))
   spares = History { live: @live, all: certain + possible }.spares()
 
-  var history = History { live: @live, all: [] }
-  for one in @named {
-    if @vouches_for(one) or spares.has(one) or (is_older and one.number == 1) {
-      history.all.push(one)
-      if is_older and not @recorded.has(one) { history.older.push(one) }
-    } else {
-      history.foreign.push(one)
-    }
+  foreign = @named.filter(
+    one => not (@vouches_for(one) or spares.has(one) or (is_older and one.number == 1))
+  )
+  all = @named.filter(one => not foreign.has(one))
+  History {
+    live: @live,
+    all,
+    older: all.filter(one => is_older and not @recorded.has(one)),
+    foreign,
   }
+}
 
-  history
+// Whether the next rollback, or the one after it, would go to this number.
+spec fn Shelf.is_spare_number(self, number: Int) -> Bool {
+  @live?.previous == number
+    or any one in @named { @live?.previous == one.number and one.previous == number }
 }
 
 // The failure for a store in which somebody has made a folder with the highest number of all.

@@ -16,6 +16,10 @@ pub fn differences(published: Checksums, found: Checksums) -> List<Text> {
 
   var lines = List<Text>()
   for name, checksum in published {
+    invariant lines.is_empty() == every done, expected in published {
+      _rest.has(done) or (found.has(done) and found[done] == expected)
+    }
+
     if not found.has(name) {
       lines.push("{name} is missing")
     } else if found[name] != checksum {
@@ -23,7 +27,11 @@ pub fn differences(published: Checksums, found: Checksums) -> List<Text> {
     }
   }
 
+  spec is_all_there = lines.is_empty()
   for name, _ in found {
+    invariant lines.is_empty()
+      == (is_all_there and every done, _ in found { _rest.has(done) or published.has(done) })
+
     if not published.has(name) { lines.push("{name} was added") }
   }
 

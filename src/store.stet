@@ -472,23 +472,15 @@ pub fn Store.clean_up(self) -> List<(Text, Outcome)> {
   // a generation that's about to be removed.
   claim before Store.remove_unless_held(_, _) { io.Folder.sync(@top, "") returned _ }
 
-  // Apart from drafts, the only files that go by themselves are records of what's no longer there.
-  claim before io.Folder.remove(top, path, _) {
-    identical(top, @top)
-      and (path == new_link
-        or path == new_record
-        or any Store.history(_) returned history {
-          io.Folder.sync(@top, shelf) returned _ and any generation: Generation {
-            path == record_file_of(generation) and not history.all.has(generation)
-          }
-        })
-  } except [Store.remove_unless_held]
+  claim before Store.clear_stray_records(_, history) {
+    any Store.history(_) returned found { identical(found, history) }
+  }
 
   claim never uses files except [
     files.read,
     io.Folder.sync,
-    io.Folder.remove,
-    Store.discard,
+    Store.clear_stray_records,
+    Store.clear_leftovers,
     Store.remove_unless_held,
   ]
 
@@ -513,6 +505,16 @@ pub fn Store.clean_up(self) -> List<(Text, Outcome)> {
 
 // Removes each record whose generation has gone, or never came.
 fn Store.clear_stray_records(self, history: History) {
+  claim before io.Folder.remove(top, path, _) {
+    identical(top, @top)
+      and io.Folder.sync(@top, shelf) returned _
+      and (path == new_record or any generation: Generation {
+        path == record_file_of(generation) and not history.all.has(generation)
+      })
+  }
+
+  claim never uses files except [files.read, io.Folder.sync, io.Folder.remove]
+
   // A killed run may not have synced, and a power cut must not bring a folder back with no record.
   @top.sync(shelf)
   for name in @top.list_names(shelf) {
@@ -524,6 +526,9 @@ fn Store.clear_stray_records(self, history: History) {
 
 // Removes the link and the folders that killed runs have left.
 fn Store.clear_leftovers(self) -> List<(Text, Outcome)> {
+  claim before io.Folder.remove(top, path, _) { identical(top, @top) and path == new_link }
+  claim never uses files except [files.read, io.Folder.remove, Store.discard]
+
   var outcomes = List<(Text, Outcome)>()
   if @top.stat(new_link)?.kind == :link {
     outcomes.push((new_link, attempt(() => @top.remove(new_link))))
