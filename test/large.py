@@ -34,3 +34,10 @@ ferry(0, "read", "store", "diff", "-r", "drop", "{timetable}")
 # Every sailing is listed twice, and each clash is named.
 subprocess.run(["cp", "-R", "store/current/sailings", "drop/sailings/again"], check=True)
 assert ferry(1, "check", "drop").stderr.count("in two places at once") == 365000
+
+# Every file of the next rollback's target has changed, and each is named.
+for entry in list(os.scandir("store/generations/000002-after-000001/sailings")):
+    os.chmod(entry, 0o644)
+    with open(entry, "a") as file:
+        file.write("\n")
+assert ferry(1, "rollback", "store").stderr.count(" has changed\n") == 1000
