@@ -1,10 +1,7 @@
 # Notes
 
 ## Open questions
-- **Which clock are the times on?** The spec doesn't say. A timetable is judged as if all of its times were on one clock that never goes back. A fleet that crosses a time zone, or sails in the hour that's repeated each autumn, has to write its times in one offset, such as UTC.
-- **Must a new timetable pick up where the last one left the boats?** Each one is judged alone, from the starting ports that it gives, since a new timetable may replace days that the old one covered.
-- **Do users who only read have to be kept from blocking others?** Anyone who can read a store can hold up publishing with `flock STORE`, or new readers with `flock STORE/current`. Stopping the first needs a private lock file, which older copies of `ferry` wouldn't take.
-- **Does any reader need descriptors 3 to 10, or exactly one INT?** `read STORE cmd 3>log` doesn't pass 3 on, and the alternative is to give the lock no fixed number. The wrapper can't tell who sent a signal, so at a terminal `kill -INT` on it does nothing, and with input and errors redirected, Ctrl-C reaches the command twice.
+- **May an earlier `ferry` still publish to a store that has records?** It's assumed that it may, so any store whose live generation has no record is an older one. The price is that if somebody deletes the *live* generation's record, a later rollback to it goes by the rules alone, and a folder called `000001` counts. Any other lost record gets the rollback refused.
 
 ## Rules that must always hold
 1. A reader sees one whole timetable for as long as it runs, whatever is published, rolled back or cleaned up meanwhile.
@@ -13,11 +10,13 @@
 4. A sound timetable is accepted. One that's turned away has its offending sailings named, and the live one stays as it was.
 5. Cleanup never removes the live timetable, a spare, or one that somebody holds. It removes the old ones that nobody holds, and names the processes that keep the rest.
 6. A rollback goes to the timetable that was live before this one was published, and never to one that was withdrawn or never went live.
-7. A rollback to a generation that has a record of its files gives readers exactly those files, or is refused.
+7. A rollback to a generation that was published with a record gives readers exactly the files that were published, or is refused.
 8. A folder whose name is only a number, and that `ferry` didn't make, is never listed, removed or made live, within the limit that README.md gives.
 9. A store that was written before there were records, or that's copied whole or moved, still publishes, reads, rolls back and cleans up.
 
 ## Other rules
+- All of a timetable's times are on one clock that never goes back. A fleet that crosses a time zone, or sails in the hour that's repeated each autumn, has to write its times in one offset, such as UTC.
+- Each timetable is judged alone, from the starting ports that it gives, wherever the last one left the boats.
 - A boat may leave in the minute that it arrives, and a sailing may end where it began.
 - A sailing has to arrive after it departs. An earlier time with no `+1` is refused, and isn't taken to mean the next day.
 - Names of boats and ports have to match exactly, apart from spaces around them. Every boat has to be in fleet.csv, once. Sailings' names needn't be unique.
@@ -28,11 +27,13 @@
 - A store can't be inside a generation, such as `STORE/current`, or inside the folder that's published. Asking for `STORE/current/a/b` is refused too, but leaves `a` there, empty.
 - Published files are read-only, and otherwise follow the publisher's umask. A reader needs only to read the store.
 - Each publish makes a generation, even if nothing has changed. To undo a rollback, publish the withdrawn generation's folder. That fails if a cleanup gets to it first. An `.incoming` or `.old-` folder that a killed run has left can't be published.
-- A rollback compares its target with its record, and then judges it by the rules again. A link or a pipe counts as a changed or an added file. A file that can't be read is trouble, with exit code 2.
+- A rollback compares its target with its record, and then judges it by the rules again. A link or a pipe counts as a changed or an added file. A file that can't be read is trouble, with exit code 2. A record that's damaged or missing gets the rollback refused, and with no record, a plain number that isn't live is no longer a generation.
+- A store with no `current` link is an older one only if it has an `-after-` name with no record. So a `000001` that's there before the first publish is left alone, even if an earlier `ferry` was killed just after making it.
 - After a kill, or a message that a generation "may be live", look at `status` before repeating a rollback, since each one goes a step further back.
 - Publish, rollback, cleanup and status wait their turn. A reader never waits for them, but does wait while some other program has an exclusive lock on the live generation.
+- Those who can read a store are trusted not to block it, as `flock STORE` does to publishing, and `flock STORE/current` to new readers.
 - Cleanup exits with 0 when it has to keep a generation. It removes what killed runs have left, and nothing that it doesn't recognize. With no `current` link, it removes nothing.
 - Cleanup recognizes things by name. Those are a link called `.current.new`, and in generations/, `.incoming`, `.record.new`, a generation, and a generation's name after `.old-` or `.record-`. Such a name is a number of six digits or more, which may be followed by `-after-` and a lower one. Cleanup prints no line for a record.
 - Cleanup names the wrapper, its command and any process that has inherited the lock. Of another user's reader, anyone but root sees only the wrapper.
-- A reader's command has the lock as descriptor 10, so a process that it leaves running keeps the generation too, unless that descriptor is closed or unlocked. The wrapper has a lock of its own until the command ends, so a command that waits to make descriptor 10 exclusive waits forever. It doesn't inherit descriptors 3 to 9, or variables whose names begin with `STET_`.
-- The wrapper passes on TERM, HUP, USR1 and USR2. It passes on INT and QUIT unless its input or its errors are a terminal, which sends those to the command itself. A signal that's sent to the whole process group may arrive twice. If the wrapper is killed, so is its command.
+- A reader's command has the lock as descriptor 10, so a process that it leaves running keeps the generation too, unless that descriptor is closed or unlocked. The wrapper has a lock of its own until the command ends, so a command that waits to make descriptor 10 exclusive waits forever. It doesn't inherit descriptors 3 to 10, or variables whose names begin with `STET_`.
+- The wrapper passes on TERM, HUP, USR1 and USR2. It passes on INT and QUIT unless its input or its errors are a terminal, which sends those to the command itself. So at a terminal `kill -INT` on the wrapper does nothing, and with input and errors redirected, Ctrl-C reaches the command twice. A signal that's sent to the whole process group may arrive twice. If the wrapper is killed, so is its command.
