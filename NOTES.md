@@ -1,18 +1,21 @@
 # Notes
 
 ## Open questions
-- **May an earlier `ferry` still publish to a store that has records?** It's assumed that it may, so any store whose live generation has no record is an older one. The price is that if somebody deletes the *live* generation's record, a later rollback to it goes by the rules alone, and a folder called `000001` counts. Any other lost record gets the rollback refused.
+- **Should `changes` say that a folder would repair a damaged live timetable?** It's assumed that the ticket's exception is for `publish` alone, so `changes` exits with 1 even for exactly the recorded files.
 
 ## Rules that must always hold
 1. A reader sees one whole timetable for as long as it runs, whatever is published, rolled back or cleaned up meanwhile.
 2. If the publisher is killed, or the power fails, the live timetable is the old one or the new one, and never a part of either.
 3. No timetable goes live that has a boat in two places at once, or leaving a port it never reached, before midnight or after it.
-4. A sound timetable is accepted. One that's turned away has its offending sailings named, and the live one stays as it was.
+4. A sound timetable is accepted, given the approval that it needs. One that's turned away has its offending sailings named, and the live one stays as it was.
 5. Cleanup never removes the live timetable, a spare, or one that somebody holds. It removes the old ones that nobody holds, and names the processes that keep the rest.
 6. A rollback goes to the timetable that was live before this one was published, and never to one that was withdrawn or never went live.
 7. A rollback to a generation that was published with a record gives readers exactly the files that were published, or is refused.
 8. A folder whose name is only a number, and that `ferry` didn't make, is never listed, removed or made live, within the limit that README.md gives.
 9. A store that was written before there were records, or that's copied whole or moved, still publishes, reads, rolls back and cleans up.
+10. No publish cancels or changes a live sailing that counts without approval, even if another publish or a rollback came after the list was made.
+11. Every sailing that counts, on either side of a comparison, is accounted for exactly once.
+12. A list that `changes` printed always approves that same folder, against the same live timetable and date.
 
 ## Other rules
 - All of a timetable's times are on one clock that never goes back. A fleet that crosses a time zone, or sails in the hour that's repeated each autumn, has to write its times in one offset, such as UTC.
@@ -28,9 +31,15 @@
 - Published files are read-only, and otherwise follow the publisher's umask. A reader needs only to read the store.
 - Each publish makes a generation, even if nothing has changed. To undo a rollback, publish the withdrawn generation's folder. That fails if a cleanup gets to it first. An `.incoming` or `.old-` folder that a killed run has left can't be published.
 - A rollback compares its target with its record, and then judges it by the rules again. A link or a pipe counts as a changed or an added file. A file that can't be read is trouble, with exit code 2. A record that's damaged or missing gets the rollback refused, and with no record, a plain number that isn't live is no longer a generation.
-- A store with no `current` link is an older one only if it has an `-after-` name with no record. So a `000001` that's there before the first publish is left alone, even if an earlier `ferry` was killed just after making it.
+- A sailing that arrives at exactly 00:00 on the date of `--from` counts. With `--approve-all`, a good date has no effect.
+- Names are compared as they're written, but lines are ordered and approved as they're printed, with U+FFFD for each control character. A line approves every difference that prints as it does.
+- An approving line has to match byte for byte, in UTF-8, with no space added. The file's other lines may be in any encoding. It's read before the store is touched, even if nothing needs approval.
+- An unsound folder is reported before anything about the live timetable.
+- A live generation whose whole folder has gone is damaged, and can be repaired. One with a file that can't be read is trouble, with exit code 2, except to a repair or `--approve-all`, which don't read its files.
+- An earlier `ferry` may still publish to a store that has records, so any store whose live generation has no record is an older one.
+- A store with no `current` link has nothing live, so a publish there needs no approval. It's an older one only if it has an `-after-` name with no record. So a `000001` that's there before the first publish is left alone, even if an earlier `ferry` was killed just after making it.
 - After a kill, or a message that a generation "may be live", look at `status` before repeating a rollback, since each one goes a step further back.
-- Publish, rollback, cleanup and status wait their turn. A reader never waits for them, but does wait while some other program has an exclusive lock on the live generation.
+- Publish, rollback, cleanup and status wait their turn. A reader or `changes` never waits for them, but does wait while some other program has an exclusive lock on the live generation.
 - Those who can read a store are trusted not to block it, as `flock STORE` does to publishing, and `flock STORE/current` to new readers.
 - Cleanup exits with 0 when it has to keep a generation. It removes what killed runs have left, and nothing that it doesn't recognize. With no `current` link, it removes nothing.
 - Cleanup recognizes things by name. Those are a link called `.current.new`, and in generations/, `.incoming`, `.record.new`, a generation, and a generation's name after `.old-` or `.record-`. Such a name is a number of six digits or more, which may be followed by `-after-` and a lower one. Cleanup prints no line for a record.
