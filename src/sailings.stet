@@ -3,7 +3,7 @@ import csv
 import time
 import ./sheets
 
-const minutes_per_day = 24 * 60
+pub const minutes_per_day = 24 * 60
 
 // A time as a count of minutes from the start of 1970. Sailings are only ever compared by these, so
 // midnight is no different from any other minute.
