@@ -6,15 +6,18 @@ import printf
 import sockets
 import tasks
 import unix
+import ./changes
 import ./folders
 import ./holders { Holder }
 import ./reader
-import ./store { Refused, Store, Unconfirmed }
+import ./reports
+import ./store { Damaged, Refused, Store, Unconfirmed }
 import ./timetable { Rejected }
 
 // Publishes ferry timetables while other programs are reading them.
 type Command =
   | check(folder: cli.File)                     // judge a timetable without publishing it
+  | changes(store: cli.File, folder: cli.File)  // list how a timetable differs from the live one
   | publish(store: cli.File, folder: cli.File)  // check a timetable, and make it the live one
   // run a command on the live timetable
   | read(store: cli.File, command: cli.Rest)
@@ -72,6 +75,12 @@ fn main() -> u8 {
         complain(refused.reason)
         exit_refused
       }
+      Damaged(damaged) => {
+        for problem in damaged.problems { complain("in the live timetable, {problem}") }
+        complain("the live timetable, {damaged.live.name()}, is damaged and can't be compared")
+        complain("to replace it without a comparison, publish with --approve-all")
+        exit_refused
+      }
       Unconfirmed(swap) => {
         complain(swap.cause.unquoted())
         complain("{swap.generation.name()} may be live, but isn't known to be on the disk")
@@ -88,6 +97,7 @@ fn main() -> u8 {
 fn run(command: Command) -> u8 {
   match command {
     :check(folder) => check(folder.path())
+    :changes(top, folder) => show_changes(top.path(), folder.path())
     :publish(top, folder) => publish(top.path(), folder.path())
     :read(top, words) => return read(top.path(), words.texts())
     :rollback(top) => roll_back(top.path())
@@ -101,6 +111,12 @@ fn run(command: Command) -> u8 {
 fn check(folder: Path) {
   checked = folders.check(io.Folder.open_to_read(folder))
   say("the timetable is sound: {checked.summary()}")
+}
+
+fn show_changes(top: Path, folder: Path) {
+  next = folders.check(io.Folder.open_to_read(folder))
+  live = store.live_timetable(top)
+  for line in reports.lines(changes.between(live, next)) { Console.print(line) }
 }
 
 fn publish(top: Path, folder: Path) {

@@ -1074,3 +1074,116 @@ test "two commands at once act as if one ran after the other" (
     check_concurrent(first.arguments, second.arguments)
   })
 }
+
+const a_to_b = """
+  changed N1, Aith to Brae: 2027-03-01 23:30-00:40+1, a; now 23:30-00:40+1, b
+  changed M1, Brae to Aith: 2027-03-02 07:00-08:00, a; now 07:00-08:00, b
+  """
+
+const two_changed = "0 cancelled, 2 changed, 0 added, 0 unchanged\n"
+
+test "changes lists the differences and their counts, and writes nothing" with scenarios {
+  with_drops(() => {
+    publish_each(["a"])
+    before = tree_in(".")
+    expect run_command("changes store b") == CommandResult { stdout: "{a_to_b}\n{two_changed}" }
+    expect run_command("changes store store/current")
+      == CommandResult { stdout: "0 cancelled, 0 changed, 0 added, 2 unchanged\n" }
+    expect run_command("changes store bad") == rejection(clash)
+    expect run_command("changes c b") == refusal("nothing has been published in c")
+    for command in ["changes nowhere b", "changes store nowhere"] {
+      expect run_command(command)
+        == CommandResult { exit_code: 2, stderr: "ferry: nowhere: no such file or folder\n" }
+    }
+
+    expect tree_in(".") == before
+  })
+}
+
+test "changes sees one whole timetable, at whichever step it's overtaken" with scenarios {
+  with_drops(() => {
+    publish_each(["a"])
+    outcome = interrupt("changes store b", replace_and_clean_up)
+    lists = [a_to_b, a_to_b.replace(", a;", ", d;")]
+    expect lists.any(list => outcome == CommandResult { stdout: "{list}\n{two_changed}" })
+  })
+}
+
+test "changes doesn't wait for the run whose turn it is" with scenarios {
+  with_drops(() => {
+    publish_each(["a"])
+    main_host().run_function(() => {
+      _turn = io.lock("store/")
+      expect start_command("changes store b").wait_for_exit(1s) == 0
+    })
+  })
+}
+
+table Damage     | problem: Str {
+  lose_a_route   | "sailings/back.csv is missing"
+  lose_the_fleet | "fleet.csv is missing"
+  alter_a_route  | "sailings/back.csv has changed"
+  add_a_link     | "link was added"
+  lose_it_all    | "the folder store/generations/000001 is missing"
+}
+
+fn Damage.befall_first_generation(self) {
+  live: Path = "store/generations/000001"
+  main_host().run_function(() => match self {
+    :lose_a_route => io.remove("{live}/sailings/back.csv")
+    :lose_the_fleet => io.remove("{live}/fleet.csv")
+    :alter_a_route => Mishap.lengthen.befall("{live}/sailings/back.csv")
+    :add_a_link => file_details.make_symlink("fleet.csv", "{live}/link")
+    :lose_it_all => io.remove_tree(live)
+  })
+}
+
+fn damage_report(problem: Str) -> CommandResult {
+  refusal(
+    [
+      "in the live timetable, {problem}",
+      "the live timetable, 000001, is damaged and can't be compared",
+      "to replace it without a comparison, publish with --approve-all",
+    ].join("\nferry: ")
+  )
+}
+
+test "a live timetable whose files differ from its record can't be compared" with scenarios {
+  with_drops(() => {
+    publish_each(["a"])
+    damage = each(Damage.all)
+    damage.befall_first_generation()
+    expect run_command("changes store {each("a", "b")}") == damage_report(damage.problem)
+  })
+}
+
+test "a live timetable whose record is damaged can't be compared" with scenarios {
+  with_drops(() => {
+    publish_each(["a"])
+    record = "store/generations/.record-000001"
+    remove_file(record)
+    write_file(record, each("", "\{}", "null"))
+    expect run_command("changes store a")
+      == damage_report("{record} is damaged, so 000001 can't be checked")
+  })
+}
+
+test "a live timetable with no checksums is compared as it stands, if it's sound" with scenarios {
+  with_drops(() => {
+    publish_each(["a"])
+    remove_records()
+    if each(false, true) {
+      publish_each(["b"])
+      expect run_command("rollback store").exit_code == 0
+    }
+
+    Damage.lose_a_route.befall_first_generation()
+    expect run_command("changes store a").stdout.lines() == [
+      "added M1, Brae to Aith: 2027-03-02 07:00-08:00, a",
+      "0 cancelled, 0 changed, 1 added, 1 unchanged",
+    ]
+
+    Damage.lose_the_fleet.befall_first_generation()
+    expect run_command("changes store a") == damage_report("there is no fleet.csv")
+  })
+}

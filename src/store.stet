@@ -19,7 +19,7 @@ import system
 import ./folders
 import ./generations { Generation, History, Shelf }
 import ./holders { Holder }
-import ./records { Record }
+import ./records { Checksums, Record }
 import ./timetable { Rejected, Timetable }
 
 const link = "current"
@@ -35,6 +35,9 @@ pub data Refused { reason: Text }
 
 // The failure of a swap that readers may have seen, and that a power cut may still undo.
 pub data Unconfirmed { generation: Generation, cause: io.Error }
+
+// The failure for a live timetable that can't be compared, with a line for each thing that's wrong.
+pub data Damaged { live: Generation, problems: List<Text> }
 
 // A store that nobody else can change for as long as this value lives.
 pub type Store { top: io.Folder, turn: io.Lock }
@@ -357,27 +360,65 @@ fn Store.save_record(self, generation: Generation, record: Record) {
   @top.rename(new_record, record_file_of(generation))
 }
 
-fn Store.record_of(self, generation: Generation) -> Record {
+// Returns none if it has no record, and is refused if that's damaged.
+fn record_in(top: io.Folder, generation: Generation) -> Record? {
   claim if succeeds {
-    any io.Folder.read(top, path, _) returned saved {
-      identical(top, @top)
-        and path == record_file_of(generation)
-        and any json.decode_saved<Record>(source) returned record {
-          source == saved and identical(record, result)
-        }
+    if result is some(found) {
+      any io.Folder.read(parent, path, _) returned saved {
+        identical(parent, top)
+          and path == record_file_of(generation)
+          and any json.decode_saved<Record>(source) returned record {
+            source == saved and identical(record, found)
+          }
+      }
+    } else {
+      io.Folder.read(top, record_file_of(generation)) failed io.Error { reason: :missing, .. }
     }
   }
 
-  saved = @top.read(record_file_of(generation)) catch io.Error { reason: :missing, .. } {
-    fail @cannot_check(generation, "missing")
+  saved = top.read(record_file_of(generation)) catch io.Error { reason: :missing, .. } {
+    return none
   }
 
-  json.decode_saved<Record>(saved) catch _ { fail @cannot_check(generation, "damaged") }
+  json.decode_saved<Record>(saved) catch _ { fail cannot_check(top, generation, "damaged") }
 }
 
-fn Store.cannot_check(self, generation: Generation, state: Str) -> Refused {
-  file = @top.name_of(record_file_of(generation))
+fn cannot_check(top: io.Folder, generation: Generation, state: Str) -> Refused {
+  file = top.name_of(record_file_of(generation))
   Refused { reason: "{file} is {state}, so {generation.name()} can't be checked" }
+}
+
+// Returns the checksums that the live generation was published with, if they're on record.
+fn recorded_files(top: io.Folder, live: Generation) -> Checksums? {
+  record = record_in(top, live) catch Refused(e) { fail Damaged { live, problems: [e.reason] } }
+  if record is some(:files(published)) { published } else { none }
+}
+
+// Reads the live timetable, to compare another with it. The caller has to keep cleanup away.
+fn read_intact(top: io.Folder, live: Generation) -> Timetable {
+  published = recorded_files(top, live)
+  folder = unless_gone(top, live, () => top.subfolder(folder_of(live)))
+
+  // The checksums come last, or a file that's lost just after they're taken would go unnoticed.
+  checked = folders.check(folder) catch Rejected(e) {
+    confirm_files(folder, live, published)
+    fail Damaged { live, problems: e.problems }
+  }
+
+  confirm_files(folder, live, published)
+  checked
+}
+
+fn confirm_files(folder: io.Folder, live: Generation, published: Checksums?) {
+  problems = records.differences(published else return, folders.checksums(folder))
+  if not problems.is_empty() { fail Damaged { live, problems } }
+}
+
+// A live generation that has lost its whole folder is damaged, like one that has lost a file.
+fn unless_gone<T, E>(top: io.Folder, live: Generation, open: fn() -> T fails E | io.Error) -> T {
+  open() catch io.Error { reason: :missing | :not_folder, .. } {
+    fail Damaged { live, problems: ["the folder {top.name_of(folder_of(live))} is missing"] }
+  }
 }
 
 // Goes back to the generation that the live one replaced, and returns it.
@@ -391,8 +432,9 @@ pub fn Store.roll_back(self) -> Generation {
   // Unless it's from before there were records, it has just the files that its record lists.
   claim before Store.make_live(_, target) {
     any Store.history(_) returned history { history.older.has(target) }
-      or any Store.record_of(_, generation) returned record {
-        generation == target
+      or any record_in(top, generation) returned some(record) {
+        identical(top, @top)
+          and generation == target
           and if record is :files(published) {
             any folders.checksums(folder) returned found {
               was_opened_at(folder, @top, folder_of(target)) and found == published
@@ -411,9 +453,12 @@ pub fn Store.roll_back(self) -> Generation {
 
   // It passed once, but somebody may have meddled with it since.
   folder = @top.subfolder(folder_of(earlier))
-  if not history.older.has(earlier) and @record_of(earlier) is :files(published) {
-    problems = records.differences(published, folders.checksums(folder))
-    if not problems.is_empty() { fail Rejected { problems } }
+  if not history.older.has(earlier) {
+    record = record_in(@top, earlier) else fail cannot_check(@top, earlier, "missing")
+    if record is :files(published) {
+      problems = records.differences(published, folders.checksums(folder))
+      if not problems.is_empty() { fail Rejected { problems } }
+    }
   }
 
   _ = folders.check(folder)
@@ -657,6 +702,16 @@ pub fn pin(path: Path) -> Pin {
     kept = try_to_hold(top, generation) else continue
     lent = try_to_hold(top, generation) else continue
     return Pin { path: "{real_top}/{folder_of(generation)}", kept, lent }
+  }
+}
+
+// Reads the live timetable as a reader would, with no turn to wait for and no right to write.
+pub fn live_timetable(path: Path) -> Timetable {
+  top = io.Folder.open_to_read(path)
+  loop {
+    live = live_in(top) else fail nothing_published(top)
+    _lock = unless_gone(top, live, () => try_to_hold(top, live)) else continue
+    return read_intact(top, live)
   }
 }
 
