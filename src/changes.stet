@@ -1,4 +1,5 @@
 // How one timetable's sailings differ from another's.
+import time
 import ./sailings { Minute, minutes_per_day }
 import ./timetable { Timetable }
 
@@ -20,15 +21,20 @@ pub data Comparison {
   unchanged: Int,
 }
 
-pub fn between(live: Timetable, next: Timetable) -> Comparison {
-  compare(trips_in(live), trips_in(next))
+// Leaves out of both sides each sailing that arrives before `first_day` begins.
+pub fn between(live: Timetable, next: Timetable, first_day: time.Date?) -> Comparison {
+  compare(trips_in(live, first_day), trips_in(next, first_day))
 }
 
 // No two sailings make the same trip, or their boat would be in two places at once.
-fn trips_in(checked: Timetable) -> Set<Trip> {
+fn trips_in(checked: Timetable, first_day: time.Date?) -> Set<Trip> {
   var trips = Set<Trip>()
   for boat in checked.fleet {
     for sailing in boat.sailings {
+      if first_day is some(day) and sailing.arrives < day.day_number() * minutes_per_day {
+        continue
+      }
+
       trips.put(Trip {
         name: sailing.name,
         boat: sailing.boat,

@@ -5,6 +5,7 @@ import io
 import printf
 import sockets
 import tasks
+import time
 import unix
 import ./changes
 import ./folders
@@ -16,8 +17,9 @@ import ./timetable { Rejected }
 
 // Publishes ferry timetables while other programs are reading them.
 type Command =
-  | check(folder: cli.File)                     // judge a timetable without publishing it
-  | changes(store: cli.File, folder: cli.File)  // list how a timetable differs from the live one
+  | check(folder: cli.File)  // judge a timetable without publishing it
+  // list how a timetable differs from the live one
+  | changes(store: cli.File, folder: cli.File, Changes)
   | publish(store: cli.File, folder: cli.File)  // check a timetable, and make it the live one
   // run a command on the live timetable
   | read(store: cli.File, command: cli.Rest)
@@ -25,11 +27,16 @@ type Command =
   | cleanup(store: cli.File, Cleanup)  // remove the old generations that nobody is reading
   | status(store: cli.File)            // list the generations and their readers
 
+data Changes {
+  from: time.Date?,  // leave out the sailings that arrive before this day
+}
+
 data Cleanup {
   wait: Bool,  // stay until the last reader of an old generation has finished, and remove that too
 }
 
 Command is cli.Cli
+Changes is cli.Cli { from as "--from DATE" }
 Cleanup is cli.Cli
 
 const exit_refused: u8 = 1
@@ -97,7 +104,7 @@ fn main() -> u8 {
 fn run(command: Command) -> u8 {
   match command {
     :check(folder) => check(folder.path())
-    :changes(top, folder) => show_changes(top.path(), folder.path())
+    :changes(top, folder, options) => show_changes(top.path(), folder.path(), options)
     :publish(top, folder) => publish(top.path(), folder.path())
     :read(top, words) => return read(top.path(), words.texts())
     :rollback(top) => roll_back(top.path())
@@ -113,10 +120,10 @@ fn check(folder: Path) {
   say("the timetable is sound: {checked.summary()}")
 }
 
-fn show_changes(top: Path, folder: Path) {
+fn show_changes(top: Path, folder: Path, options: Changes) {
   next = folders.check(io.Folder.open_to_read(folder))
   live = store.live_timetable(top)
-  for line in reports.lines(changes.between(live, next)) { Console.print(line) }
+  for line in reports.lines(changes.between(live, next, options.from)) { Console.print(line) }
 }
 
 fn publish(top: Path, folder: Path) {

@@ -1187,3 +1187,37 @@ test "a live timetable with no checksums is compared as it stands, if it's sound
     expect run_command("changes store a") == damage_report("there is no fleet.csv")
   })
 }
+
+// Leaves the drop a with only its night crossing, which arrives at this time.
+fn write_night_crossing(arrives: Str) {
+  write_file("a/sailings/back.csv", header)
+  write_file("a/sailings/out.csv", "{header}N1,a,2027-03-01,Aith,23:30,Brae,{arrives}\n")
+}
+
+test "--from leaves out of each side the sailings that arrive before that day" with scenarios {
+  with_drops(() => {
+    (was, now, counts) = each(
+      ("23:58", "23:59", "0 cancelled, 0 changed, 0 added, 0 unchanged"),
+      ("00:00+1", "23:59", "1 cancelled, 0 changed, 0 added, 0 unchanged"),
+      ("00:00+1", "00:01+1", "0 cancelled, 1 changed, 0 added, 0 unchanged"),
+      ("23:59", "00:00+1", "0 cancelled, 0 changed, 1 added, 0 unchanged"),
+      ("00:00+1", "00:00+1", "0 cancelled, 0 changed, 0 added, 1 unchanged"),
+    )
+    write_night_crossing(was)
+    publish_each(["a"])
+    write_night_crossing(now)
+    expect run_command("changes store a --from 2027-03-02").stdout.lines().last() == counts
+  })
+}
+
+test "--from needs a real date, and the whole folder is still judged" with scenarios {
+  with_drops(() => {
+    publish_each(["a"])
+    command = "changes store"
+    expect run_command("{command} bad --from 2028-01-01") == rejection(clash)
+    for date in ["", "today", "2027-02-29", "2027-3-1", "20270301", "2027-03-01T00:00"] {
+      outcome = run_command("{command} a --from={date}")
+      expect outcome.exit_code == 2 and outcome.stdout == "" and outcome.stderr.contains("--from")
+    }
+  })
+}

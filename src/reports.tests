@@ -8,7 +8,7 @@ fn timetable_of(rows: [Str]) -> Timetable {
 
 fn report(live: [Str], next: [Str]) -> List<Text> {
   (before, after) = (timetable_of(live), timetable_of(next))
-  lines(changes.between(before, after))
+  lines(changes.between(before, after, none))
 }
 
 const cruise = "C1,Skua,2027-03-01,Aith,08:00,Aith,09:00"
