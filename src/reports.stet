@@ -1,4 +1,4 @@
-// The list of changes that people read.
+// The list of changes that people read, and hand back to approve them.
 import printf
 import time
 import ./changes { Comparison, Trip }
@@ -10,6 +10,18 @@ data Line { departs: Minute, text: Text }
 pub fn lines(comparison: Comparison) -> List<Text> {
   in_order(losses(comparison) + comparison.added.map(trip => added_line(trip)))
     + [counts(comparison)]
+}
+
+// Returns the cancelled and changed lines that the file `approved` doesn't have.
+pub fn unapproved(comparison: Comparison, approved: [u8]) -> List<Text> {
+  given = Set.of(lines_in(approved))
+  in_order(losses(comparison).filter(line => not given.has(line.text.bytes)))
+}
+
+// These are bytes, since a remark that somebody has added needn't be UTF-8.
+fn lines_in(file: [u8]) -> List<[u8]> {
+  body = file.strip_prefix("\u{feff}") else file
+  body.split('\n').map(line => line.strip_suffix("\r") else line)
 }
 
 // The lines for what passengers would lose.

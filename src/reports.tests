@@ -54,3 +54,44 @@ test "lines are ordered by the old departure, and then by the bytes that are pri
     "1 cancelled, 1 changed, 4 added, 0 unchanged",
   ]
 }
+
+fn lacking(live: [Str], next: [Str], approved: [u8]) -> List<Text> {
+  (before, after) = (timetable_of(live), timetable_of(next))
+  unapproved(changes.between(before, after, none), approved)
+}
+
+const crossing = "N1,Tern,2027-03-01,Aith,23:30,Brae,00:40+1"
+const lost = "cancelled N1, Aith to Brae: 2027-03-01 23:30-00:40+1, Tern"
+
+test "an addition needs no approval" { expect lacking([cruise], [cruise, crossing], "") == [] }
+
+test "line ends, a byte order mark and other lines don't matter" {
+  start = each(concat([""]), concat(["\u{feff}"]), concat(["Caf", [0xe9, 0], "\r\n\n"]))
+  end = each("", "\n", "\r\n", "\r", "\nAgreed.")
+  expect lacking([cruise, crossing], [cruise], concat([start, lost, end])) == []
+}
+
+test "only a whole line approves" {
+  file = each(
+    "",
+    "\n",
+    " {lost}",
+    "{lost} ",
+    "not {lost}",
+    "{lost} II",
+    lost[..lost.size - 1],
+    lost.upper_ascii(),
+  )
+  expect lacking([cruise, crossing], [cruise], file) == [lost]
+}
+
+test "a list approves its own changes and needs each of them, whatever the names" (name: Text) {
+  quoted =
+    "\"N{name.replace("\"", "\"\"")}{each("", "\n", "\r\n", "\t", "\u{feff}", "\u{202e}")}1\""
+  live = [cruise.replace("C1", quoted), crossing.replace("N1", quoted)]
+  next = cruise.replace("09:00", "09:30").replace("C1", quoted)
+  printed = report([live[0], live[1]], [next])
+  expect lacking([live[0], live[1]], [next], printed.join("\n")) == []
+  expect lacking([live[0], live[1]], [next], printed[0]) == [printed[1]]
+  expect lacking([live[0], live[1]], [next], printed[1]) == [printed[0]]
+}
