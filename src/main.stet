@@ -12,7 +12,7 @@ import ./folders
 import ./holders { Holder }
 import ./reader
 import ./reports
-import ./store { Damaged, Refused, Store, Unconfirmed }
+import ./store { Approval, Damaged, Refused, Store, Unapproved, Unconfirmed }
 import ./timetable { Rejected }
 
 // Publishes ferry timetables while other programs are reading them.
@@ -20,7 +20,8 @@ type Command =
   | check(folder: cli.File)  // judge a timetable without publishing it
   // list how a timetable differs from the live one
   | changes(store: cli.File, folder: cli.File, Changes)
-  | publish(store: cli.File, folder: cli.File)  // check a timetable, and make it the live one
+  // check a timetable, and make it the live one
+  | publish(store: cli.File, folder: cli.File, Publish)
   // run a command on the live timetable
   | read(store: cli.File, command: cli.Rest)
   | rollback(store: cli.File)          // go back to the timetable that the live one replaced
@@ -31,12 +32,19 @@ data Changes {
   from: time.Date?,  // leave out the sailings that arrive before this day
 }
 
+data Publish {
+  approved: cli.File?,  // approve the cancelled and changed lines that this file has
+  approve_all: Bool,    // don't compare it with the live timetable
+  from: time.Date?,     // don't compare the sailings that arrive before this day
+} where approved is none or not approve_all, "--approved can't be used with --approve-all"
+
 data Cleanup {
   wait: Bool,  // stay until the last reader of an old generation has finished, and remove that too
 }
 
 Command is cli.Cli
 Changes is cli.Cli { from as "--from DATE" }
+Publish is cli.Cli { approved as "--approved FILE", from as "--from DATE" }
 Cleanup is cli.Cli
 
 const exit_refused: u8 = 1
@@ -60,7 +68,7 @@ claim never uses files except [
 claim never uses io.remove_folder_if_empty except [Store.create]
 
 // A store is only changed by the run whose turn it is.
-claim before Store.publish(opened, _) { has_turn(opened) }
+claim before Store.publish(opened, _, _) { has_turn(opened) }
 claim before Store.roll_back(opened) { has_turn(opened) }
 claim before Store.clean_up(opened) { has_turn(opened) }
 
@@ -80,6 +88,13 @@ fn main() -> u8 {
       }
       Refused(refused) => {
         complain(refused.reason)
+        exit_refused
+      }
+      Unapproved(unapproved) => {
+        // These have no prefix, so that they can be handed back as they are.
+        for line in unapproved.lines { io.print_error(line) }
+        complain("nothing was published, since each line above needs approval")
+        complain("add them to a file and give it with --approved FILE, or use --approve-all")
         exit_refused
       }
       Damaged(damaged) => {
@@ -105,7 +120,7 @@ fn run(command: Command) -> u8 {
   match command {
     :check(folder) => check(folder.path())
     :changes(top, folder, options) => show_changes(top.path(), folder.path(), options)
-    :publish(top, folder) => publish(top.path(), folder.path())
+    :publish(top, folder, options) => publish(top.path(), folder.path(), options.approval())
     :read(top, words) => return read(top.path(), words.texts())
     :rollback(top) => roll_back(top.path())
     :cleanup(top, options) => return clean_up(top.path(), options)
@@ -126,7 +141,12 @@ fn show_changes(top: Path, folder: Path, options: Changes) {
   for line in reports.lines(changes.between(live, next, options.from)) { Console.print(line) }
 }
 
-fn publish(top: Path, folder: Path) {
+fn Publish.approval(self) -> Approval {
+  if @approve_all { return :all }
+  :listed(if @approved is some(file) { io.read(file.path()) } else { [] }, @from)
+}
+
+fn publish(top: Path, folder: Path, approval: Approval) {
   // A mistyped folder mustn't leave a new store behind.
   _ = store.open_drop(folder)
   if io.is_within("{top}/generations", folder) {
@@ -136,7 +156,7 @@ fn publish(top: Path, folder: Path) {
   // The folder may be an old generation, which a cleanup can take apart until it's this run's turn.
   (generation, checked) = {
     opened = Store.create(top)
-    opened.publish(store.open_drop(folder))
+    opened.publish(store.open_drop(folder), approval)
   }
 
   say("published {generation.name()}: {checked.summary()}")

@@ -19,10 +19,19 @@ fn write_drop(name: Str) {
   write_file("{name}/sailings/back.csv", "{header}M1,{name},2027-03-02,Brae,07:00,Aith,08:00\n")
 }
 
-// Runs a test's commands on a machine that has the timetables a to e, and one called bad.
+// The lines for a change from one of those timetables to another.
+fn boat_change(was: Str, now: Str) -> Text {
+  "changed N1, Aith to Brae: 2027-03-01 23:30-00:40+1, {was}; now 23:30-00:40+1, {now}\n"
+    + "changed M1, Brae to Aith: 2027-03-02 07:00-08:00, {was}; now 07:00-08:00, {now}\n"
+}
+
+// Runs a test's commands on a machine that has the timetables a to e, and one called bad. The file
+// ok approves a change from any of a to e to any other.
 fn with_drops(scene: fn()) {
   scenarios.run(main, autostart: false, () => {
-    for name in ["a", "b", "c", "d", "e", "bad"] { write_drop(name) }
+    names = ["a", "b", "c", "d", "e", "bad"]
+    for name in names { write_drop(name) }
+    write_file("ok", names.flat_map(was => names.map(now => boat_change(was, now))).join(""))
     write_file("bad/sailings/back.csv", "{header}M1,bad,2027-03-02,Brae,00:30,Aith,01:30\n")
     scene()
   })
@@ -76,7 +85,9 @@ test "a name can't forge a line of output" with scenarios {
 }
 
 fn publish_each(names: [Str]) {
-  for name in names { expect run_command("publish store {name}").exit_code == 0 }
+  for name in names {
+    expect run_command("publish store {name} --approve-all").exit_code == 0
+  }
 }
 
 fn names_in(folder: Path) -> List<Text> { main_host().run_function(() => io.list_names(folder)) }
@@ -164,7 +175,7 @@ test "a folder that has taken the last number is named, and nothing is published
 test "whatever interrupts a publish, a whole timetable is live" with scenarios {
   with_drops(() => {
     publish_each(["a"])
-    outcome = simulate(() => run_command("publish store b"))
+    outcome = simulate(() => run_command("publish store b --approved ok"))
     expect is_live("a") or is_live("b")
     if outcome.stderr.contains("ferry: ") and not outcome.stderr.contains("may be live") {
       expect is_live("a")
@@ -205,7 +216,7 @@ test "a publish survives a power cut, whatever an interrupted first one left" wi
 test "a bad timetable never goes live, whatever fails" with scenarios {
   with_drops(() => {
     publish_each(["a"])
-    expect simulate(() => run_command("publish store bad")).exit_code != 0
+    expect simulate(() => run_command("publish store bad --approve-all")).exit_code != 0
     expect is_live("a")
   })
 }
@@ -228,7 +239,7 @@ test "a drop that's rewritten during a publish never goes live as a mixture" wit
     rewrite =
       ["out", "back"].map(name => read_file("b/sailings/{name}.csv") else panic("it exists"))
     before = timetable_in("b")
-    outcome = interrupt("publish store b", () => {
+    outcome = interrupt("publish store b --approve-all", () => {
       write_file("b/sailings/out.csv", rewrite[0].replace("N1", "Night"))
       write_file("b/sailings/back.csv", rewrite[1].replace("M1", "Morning"))
     })
@@ -253,7 +264,7 @@ test "a rewrite that keeps each file's size and time doesn't go live in part" wi
   with_drops(() => {
     publish_each(["a"])
     before = timetable_in("b")
-    outcome = interrupt("publish store b", () => {
+    outcome = interrupt("publish store b --approve-all", () => {
       main_host().run_function(() => {
         files: List<Path> = ["b/sailings/out.csv", "b/sailings/back.csv"]
         for file in files {
@@ -343,7 +354,12 @@ test "no command changes a generation, whichever part of it is given as the stor
 
     generation = each("store/current", "signs", "store/generations/000001")
     top = generation + each("", "/", "/sailings", "/sailings/..", "/new", "/sailings/new")
-    command = each("publish {top} c", "publish {top} bad", "rollback {top}", "cleanup {top}")
+    command = each(
+      "publish {top} c --approve-all",
+      "publish {top} bad --approve-all",
+      "rollback {top}",
+      "cleanup {top}",
+    )
     expect run_command(command).exit_code != 0
     expect tree_in("store") == before
   })
@@ -395,7 +411,7 @@ test "rollback refuses a generation that has lost a whole route" with scenarios 
     // It keeps its role, and can still be published by hand.
     expect run_command("cleanup store") == CommandResult {}
     expect run_command("status store").stdout == "000001 spare\n000002-after-000001 live\n"
-    expect run_command("publish store store/generations/000001").stdout
+    expect run_command("publish store store/generations/000001 --approve-all").stdout
       == "published 000003-after-000002: 1 sailing, 1 boat\n"
   })
 }
@@ -411,7 +427,12 @@ test "a record that's damaged stops a rollback, and nothing else" with scenarios
     expect run_command("rollback store")
       == refusal("{record} is damaged, so 000001 can't be checked")
     expect is_live("b")
-    for command in ["read store sign", "status store", "cleanup store", "publish store c"] {
+    for command in [
+      "read store sign",
+      "status store",
+      "cleanup store",
+      "publish store c --approved ok",
+    ] {
       expect run_command(command).exit_code == 0
     }
   })
@@ -550,7 +571,7 @@ test "a rollback gives readers the files that were published, or names each that
 test "whatever interrupts a publish, later damage to what went live is noticed" with scenarios {
   with_drops(() => {
     if each(false, true) { publish_each(["a"]) }
-    _ = simulate(() => run_command("publish store b"))
+    _ = simulate(() => run_command("publish store b --approved ok"))
     power_loss()
     if not main_host().run_function(() => io.exists("store/current")) { return }
     target = main_host().run_function(() => io.real_path("store/current"))
@@ -563,7 +584,7 @@ test "whatever interrupts a publish, later damage to what went live is noticed" 
 test "rollback never goes to a timetable whose publisher didn't get it live" with scenarios {
   with_drops(() => {
     publish_each(["a"])
-    _ = simulate(() => run_command("publish store b"))
+    _ = simulate(() => run_command("publish store b --approved ok"))
     was_live = timetable_in("store/current")
     publish_each(["c"])
     expect run_command("rollback store").exit_code == 0
@@ -603,7 +624,7 @@ test "a backup that's named by its date is neither counted nor removed" with sce
     publish_each(["a"])
     write_drop("store/generations/20270106")
     before = tree_in("store/generations/20270106")
-    published = run_command("publish store b")
+    published = run_command("publish store b --approved ok")
     expect run_command("cleanup store") == CommandResult {}
     expect tree_in("store/generations/20270106") == before
     expect published.stdout == "published 000002-after-000001: 2 sailings, 1 boat\n"
@@ -612,8 +633,8 @@ test "a backup that's named by its date is neither counted nor removed" with sce
 }
 
 table Step  | arguments: Str {
-  publish   | "publish STORE a"
-  publish_b | "publish STORE b"
+  publish   | "publish STORE a --approve-all"
+  publish_b | "publish STORE b --approve-all"
   rollback  | "rollback STORE"
   cleanup   | "cleanup STORE"
 }
@@ -693,7 +714,7 @@ test "a first publish passes over a name that's taken, even after one was interr
     power_loss()
     is_free = not main_host().run_function(() => io.exists("store/generations/000001"))
     if is_free { write_file("store/generations/000001/fleet.csv", "mine") }
-    expect run_command("publish store b").stdout.starts_with("published 000002")
+    expect run_command("publish store b --approved ok").stdout.starts_with("published 000002")
     publish_each(["c", "d"])
     for _ in 0..2 { expect run_command("cleanup store").exit_code == 0 }
     expect read_file("store/generations/000001/fleet.csv") == if is_free { "mine" } else { none }
@@ -718,7 +739,7 @@ test "an older store keeps its generations and the scheduler's folders, whatever
     listed = "000001 old\n000002 spare\n000003-after-000002 live\n"
     expect run_command("status store").stdout == listed
 
-    _ = simulate(() => run_command("publish store a"))
+    _ = simulate(() => run_command("publish store a --approve-all"))
     power_loss()
     expect run_command("status store").stdout.starts_with("000001 old\n000002 spare\n")
     publish_each(["b", "c", "d"])
@@ -735,7 +756,8 @@ test "an older store that a backup has renumbered carries on from its live gener
       "20270106", "20270107", "20270108", "20270108-after-20270107", "20270109-after-20270108",
     ])
     expect run_command("cleanup store") == CommandResult {}
-    expect run_command("publish store a").stdout.starts_with("published 20270110-after-20270109")
+    expect run_command("publish store a --approve-all").stdout
+      .starts_with("published 20270110-after-20270109")
     for name in ["20270109-after-20270108", "20270108-after-20270107", "20270107"] {
       expect run_command("rollback store").stdout == "rolled back to {name}\n"
     }
@@ -764,7 +786,7 @@ test "cleanup leaves a folder whose name is only like one of its own" with scena
 test "cleanup alone clears away all that an interrupted swap has left" with scenarios {
   with_drops(() => {
     publish_each(["a", "b"])
-    command = each("publish store c", "rollback store")
+    command = each("publish store c --approved ok", "rollback store")
     _ = simulate(() => run_command(command))
     expect run_command("cleanup store").exit_code == 0
     expect names_in("store") == ["current", "generations"]
@@ -947,7 +969,7 @@ test "whatever a killed run leaves in a store, only a whole timetable comes of i
     top: Path = each("other", "store")
     for name in names_in("store/generations") {
       before = tree_in("store")
-      if run_command("publish {top} store/generations/{name}").exit_code == 0 {
+      if run_command("publish {top} store/generations/{name} --approve-all").exit_code == 0 {
         expect tree_in("{top}/current") == tree_in("a")
       } else {
         expect generations.parse(name) is none and tree_in("store") == before
@@ -999,9 +1021,12 @@ test "a reader that starts at any step of a cleanup or a swap needn't wait for i
   with_drops(() => {
     Exec.register("sign", Script {})
     publish_each(["a", "b", "c", "d"])
-    outcome = interrupt(each("cleanup store", "rollback store", "publish store e"), () => {
-      expect start_command("read store sign").wait_for_exit(1s) == 0
-    })
+    outcome = interrupt(
+      each("cleanup store", "rollback store", "publish store e --approved ok"),
+      () => {
+        expect start_command("read store sign").wait_for_exit(1s) == 0
+      },
+    )
 
     expect outcome.exit_code == 0
   })
@@ -1056,9 +1081,9 @@ test "a reader that finds its generation locked for removal moves on" with scena
 }
 
 table Concurrent | arguments: Str {
-  publish_d      | "publish store d"
+  publish_d      | "publish store d --approved ok"
   publish_bad    | "publish store bad"
-  publish_e      | "publish store e"
+  publish_e      | "publish store e --approved ok"
   rollback       | "rollback store"
   cleanup        | "cleanup store"
   status         | "status store"
@@ -1075,18 +1100,14 @@ test "two commands at once act as if one ran after the other" (
   })
 }
 
-const a_to_b = """
-  changed N1, Aith to Brae: 2027-03-01 23:30-00:40+1, a; now 23:30-00:40+1, b
-  changed M1, Brae to Aith: 2027-03-02 07:00-08:00, a; now 07:00-08:00, b
-  """
-
 const two_changed = "0 cancelled, 2 changed, 0 added, 0 unchanged\n"
 
 test "changes lists the differences and their counts, and writes nothing" with scenarios {
   with_drops(() => {
     publish_each(["a"])
     before = tree_in(".")
-    expect run_command("changes store b") == CommandResult { stdout: "{a_to_b}\n{two_changed}" }
+    expect run_command("changes store b")
+      == CommandResult { stdout: boat_change("a", "b") + two_changed }
     expect run_command("changes store store/current")
       == CommandResult { stdout: "0 cancelled, 0 changed, 0 added, 2 unchanged\n" }
     expect run_command("changes store bad") == rejection(clash)
@@ -1104,8 +1125,8 @@ test "changes sees one whole timetable, at whichever step it's overtaken" with s
   with_drops(() => {
     publish_each(["a"])
     outcome = interrupt("changes store b", replace_and_clean_up)
-    lists = [a_to_b, a_to_b.replace(", a;", ", d;")]
-    expect lists.any(list => outcome == CommandResult { stdout: "{list}\n{two_changed}" })
+    lists = [boat_change("a", "b"), boat_change("d", "b")]
+    expect lists.any(list => outcome == CommandResult { stdout: list + two_changed })
   })
 }
 
@@ -1148,12 +1169,24 @@ fn damage_report(problem: Str) -> CommandResult {
   )
 }
 
-test "a live timetable whose files differ from its record can't be compared" with scenarios {
+test "a live timetable whose files differ from its record is only repaired or replaced"
+    with scenarios {
   with_drops(() => {
     publish_each(["a"])
     damage = each(Damage.all)
     damage.befall_first_generation()
     expect run_command("changes store {each("a", "b")}") == damage_report(damage.problem)
+    before = tree_in("store")
+    expect run_command("publish store b --approved ok") == damage_report(damage.problem)
+
+    // The same sailings aren't enough for a repair.
+    write_file("a/notice.txt", "")
+    expect run_command("publish store a") == damage_report(damage.problem)
+    expect tree_in("store") == before
+
+    remove_file("a/notice.txt")
+    expect run_command(each("publish store a", "publish store b --approve-all"))
+      == CommandResult { stdout: "published 000002-after-000001: 2 sailings, 1 boat\n" }
   })
 }
 
@@ -1163,7 +1196,7 @@ test "a live timetable whose record is damaged can't be compared" with scenarios
     record = "store/generations/.record-000001"
     remove_file(record)
     write_file(record, each("", "\{}", "null"))
-    expect run_command("changes store a")
+    expect run_command(each("changes store a", "publish store a"))
       == damage_report("{record} is damaged, so 000001 can't be checked")
   })
 }
@@ -1184,7 +1217,8 @@ test "a live timetable with no checksums is compared as it stands, if it's sound
     ]
 
     Damage.lose_the_fleet.befall_first_generation()
-    expect run_command("changes store a") == damage_report("there is no fleet.csv")
+    expect run_command(each("changes store a", "publish store a"))
+      == damage_report("there is no fleet.csv")
   })
 }
 
@@ -1213,11 +1247,66 @@ test "--from leaves out of each side the sailings that arrive before that day" w
 test "--from needs a real date, and the whole folder is still judged" with scenarios {
   with_drops(() => {
     publish_each(["a"])
-    command = "changes store"
+    command = each("changes store", "publish store", "publish store --approve-all")
     expect run_command("{command} bad --from 2028-01-01") == rejection(clash)
     for date in ["", "today", "2027-02-29", "2027-3-1", "20270301", "2027-03-01T00:00"] {
       outcome = run_command("{command} a --from={date}")
       expect outcome.exit_code == 2 and outcome.stdout == "" and outcome.stderr.contains("--from")
     }
+  })
+}
+
+fn lacks_approval(lines: Str) -> CommandResult {
+  advice = """
+    ferry: nothing was published, since each line above needs approval
+    ferry: add them to a file and give it with --approved FILE, or use --approve-all
+    """
+  CommandResult { exit_code: 1, stderr: "{lines}{advice}\n" }
+}
+
+test "a publish gives just the lines that lack approval, and leaves no trace" with scenarios {
+  with_drops(() => {
+    publish_each(["a"])
+    if each(false, true) { remove_records() }
+    before = tree_in("store")
+    refused = run_command("publish store b")
+    expect refused == lacks_approval(boat_change("a", "b"))
+
+    lines = refused.stderr.lines()
+    write_file("list", lines[0])
+    expect run_command("publish store b --approved list") == lacks_approval("{lines[1]}\n")
+    expect tree_in("store") == before
+
+    write_file("list", refused.stderr)
+    expect run_command("publish store b --approved list")
+      == CommandResult { stdout: "published 000002-after-000001: 2 sailings, 1 boat\n" }
+  })
+}
+
+test "a list that can't be read, or comes with --approve-all, leaves no store" with scenarios {
+  with_drops(() => {
+    options = each("--approved nowhere", "--approved b", "--approved ok --approve-all")
+    expect run_command("publish store a {options}").exit_code == 2
+    expect not names_in(".").has("store")
+  })
+}
+
+test "no approval lets an unsound timetable through" with scenarios {
+  with_drops(() => {
+    publish_each(["a"])
+    expect run_command("publish store bad {each("--approved ok", "--approve-all")}")
+      == rejection(clash)
+  })
+}
+
+test "past sailings count without --from, and are still published with it" with scenarios {
+  with_drops(() => {
+    write_file("a/sailings/past.csv", "{header}P1,a,1999-01-01,Aith,08:00,Aith,09:00\n")
+    publish_each(["a"])
+    write_file("a/sailings/past.csv", "{header}P2,a,1999-01-01,Aith,08:00,Aith,09:00\n")
+    expect run_command("publish store a")
+      == lacks_approval("cancelled P1, Aith to Aith: 1999-01-01 08:00-09:00, a\n")
+    expect run_command("publish store a --from 1999-01-02").exit_code == 0
+    expect tree_in("store/current") == tree_in("a")
   })
 }

@@ -16,10 +16,13 @@ import file_details
 import io
 import json
 import system
+import time
+import ./changes
 import ./folders
 import ./generations { Generation, History, Shelf }
 import ./holders { Holder }
 import ./records { Checksums, Record }
+import ./reports
 import ./timetable { Rejected, Timetable }
 
 const link = "current"
@@ -38,6 +41,15 @@ pub data Unconfirmed { generation: Generation, cause: io.Error }
 
 // The failure for a live timetable that can't be compared, with a line for each thing that's wrong.
 pub data Damaged { live: Generation, problems: List<Text> }
+
+// The failure for a publish that would cancel or change sailings, with the line for each.
+pub data Unapproved { lines: List<Text> }
+
+// Which of the live sailings a publish may cancel or change.
+pub type Approval =
+  | all
+  // Those whose lines are in the file, and those that arrive before the first day.
+  | listed(file: List<u8>, first_day: time.Date?)
 
 // A store that nobody else can change for as long as this value lives.
 pub type Store { top: io.Folder, turn: io.Lock }
@@ -207,7 +219,7 @@ pub fn open_drop(path: Path) -> io.Folder {
 }
 
 // Makes a copy of `drop` the live timetable.
-pub fn Store.publish(self, drop: io.Folder) -> (Generation, Timetable) {
+pub fn Store.publish(self, drop: io.Folder, approval: Approval) -> (Generation, Timetable) {
   // The copy starts from nothing, and is complete before it's checked or flushed.
   claim before folders.copy_all(_, to) {
     was_opened_at(to, @top, incoming)
@@ -291,7 +303,7 @@ pub fn Store.publish(self, drop: io.Folder) -> (Generation, Timetable) {
   }
 
   @discard_attempt(generation)
-  checked = @stage(drop, generation, history.older) catch e {
+  checked = @stage(drop, approval, generation, history) catch e {
     // The first failure is the one to report. If this fails too, the next publish tries again.
     @discard_attempt(generation) catch _ {}
     fail e
@@ -313,22 +325,46 @@ fn Store.discard_attempt(self, generation: Generation) {
   @discard(aside_of(generation))
 }
 
-// It's the copy that's checked, since the scheduler can still change the original.
-fn Store.stage(self, drop: io.Folder, generation: Generation, older: [Generation]) -> Timetable {
+// It's the copy that's checked and compared, since the scheduler can still change the original.
+fn Store.stage(
+  self,
+  drop: io.Folder,
+  approval: Approval,
+  generation: Generation,
+  history: History,
+) -> Timetable {
   @top.make_folders(incoming, durable: false)
   staged = @top.subfolder(incoming)
   folders.copy_all(drop, staged)
   checked = folders.check(staged)
-  staged.sync_tree()
   files = folders.checksums(staged)
+  if history.live is some(live) { @require_approval(live, checked, files, approval) }
+  staged.sync_tree()
 
   // The store stops being an older one when the live generation has a record. They're in order, so
   // by then all those that only have a number have theirs.
-  for earlier in older { @save_record(earlier, :older) }
+  for earlier in history.older { @save_record(earlier, :older) }
 
   @top.rename_new(incoming, aside_of(generation))
   @save_record(generation, :files(files))
   checked
+}
+
+fn Store.require_approval(
+  self,
+  live: Generation,
+  next: Timetable,
+  files: Checksums,
+  approval: Approval,
+) {
+  :listed(approved, first_day) = approval else return
+
+  // Its own files change nothing if the live timetable is intact, and repair it if it isn't.
+  if recorded_files(@top, live) == files { return }
+
+  replaced = read_intact(@top, live)
+  lines = reports.unapproved(changes.between(replaced, next, first_day), approved)
+  if not lines.is_empty() { fail Unapproved { lines } }
 }
 
 // A plain `save` would choose its own name for the draft, and cleanup has to know it.

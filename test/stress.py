@@ -58,14 +58,14 @@ with ThreadPoolExecutor(8) as pool:
     jobs.append(pool.submit(repeat, lambda: change("rollback", "store"), 0.1))
     try:
         for _ in range(300):
-            change("publish", "store", random.choice(boats))
+            change("publish", "store", random.choice(boats), "--approve-all")
     finally:
         finished.set()
     for job in jobs:
         job.result()
 
 # Whatever the kills left behind, one publish and one cleanup put it right.
-assert ferry("publish", "store", boats[1]).returncode == 0
+assert ferry("publish", "store", boats[1], "--approve-all").returncode == 0
 assert ferry("cleanup", "store").returncode == 0
 assert read() == boats[1]
 assert sorted(os.listdir("store")) == ["current", "generations"]
