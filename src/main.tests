@@ -1310,3 +1310,59 @@ test "past sailings count without --from, and are still published with it" with 
     expect tree_in("store/current") == tree_in("a")
   })
 }
+
+test "a list is no good once a publish or a rollback has overtaken it" with scenarios {
+  with_drops(() => {
+    publish_each(["c", "a"])
+    write_file("list", run_command("changes store b").stdout)
+    expect run_command(each("publish store c --approve-all", "rollback store")).exit_code == 0
+    expect run_command("publish store b --approved list") == lacks_approval(boat_change("c", "b"))
+  })
+}
+
+// Writes a drop that's the timetable a with one more sailing.
+fn write_addition(name: Str) {
+  for file in ["fleet.csv", "sailings/out.csv", "sailings/back.csv"] {
+    write_file("{name}/{file}", read_file("a/{file}") else panic("it exists"))
+  }
+
+  write_file("{name}/sailings/more.csv", "{header}{name},a,2027-03-03,Aith,08:00,Brae,09:00\n")
+}
+
+test "of several publishes at once, none cancels what another has just added" with scenarios {
+  with_drops(() => {
+    publish_each(["a"])
+    names: List<Text> = ["x", "y", "z"]
+    for name in names { write_addition(name) }
+    outcomes =
+      simulate(only: [], () => tasks.map(names, name => run_command("publish store {name}")))
+    first = outcomes.find_where(outcome => outcome.exit_code == 0) else panic("one came first")
+    expect tree_in("store/current") == tree_in("./{names[first]}")
+    refused = lacks_approval("cancelled {names[first]}, Aith to Brae: 2027-03-03 08:00-09:00, a\n")
+    expect outcomes.count(outcome => outcome == refused) == 2
+  })
+}
+
+test "a route that's lost during a publish, from either side, isn't cancelled unseen"
+    with scenarios {
+  with_drops(() => {
+    publish_each(["a"])
+    side = each("a", "store/generations/000001")
+    if side != "a" { remove_file("a/sailings/back.csv") }
+    outcome = interrupt("publish store a", () => remove_file("{side}/sailings/back.csv"))
+    if outcome.exit_code == 0 {
+      expect names_in("store/current/sailings") == ["back.csv", "out.csv"]
+    } else {
+      expect names_in("store/generations") == with_records(["000001"])
+    }
+  })
+}
+
+test "a change that lacks approval never goes live, whatever fails" with scenarios {
+  with_drops(() => {
+    publish_each(["a"])
+    expect simulate(() => run_command("publish store b")).exit_code != 0
+    power_loss()
+    expect run_command("status store").stdout == "000001 live\n"
+  })
+}
