@@ -136,9 +136,26 @@ fn check(folder: Path) {
 }
 
 fn show_changes(top: Path, folder: Path, options: Changes) {
+  claim never uses files except [files.read, io.Folder.lock]
+  claim before changes.between(was, now, first_day) {
+    first_day == options.from
+      and any store.live_timetable(_) returned found { identical(found, was) }
+      and any folders.check(opened) returned found {
+        identical(found, now) and any io.Folder.open_to_read(path) returned drop {
+          identical(path, folder) and identical(drop, opened)
+        }
+      }
+  }
+
   next = folders.check(io.Folder.open_to_read(folder))
   live = store.live_timetable(top)
-  for line in reports.lines(changes.between(live, next, options.from)) { Console.print(line) }
+  print_list(reports.lines(changes.between(live, next, options.from)))
+}
+
+fn print_list(lines: [Text]) {
+  claim io.printed() == reports.as_printed(lines)
+
+  for line in lines { Console.print(line) }
 }
 
 fn Publish.approval(self) -> Approval {

@@ -284,6 +284,24 @@ pub fn Store.publish(self, drop: io.Folder, approval: Approval) -> (Generation, 
 
   claim if succeeds { Store.make_live(self, result.0) returned _ }
 
+  // The copy gets no name unless it has approval to replace what's live during this run's turn.
+  claim before io.Folder.rename_new(_, _, _, _, _) {
+    any Store.history(_) returned history {
+      if history.live is some(live) {
+        any Store.require_approval(opened, replaced, next, files, given) returned _ {
+          identical(opened, self)
+            and replaced == live
+            and given == approval
+            and any folders.copy_all(_, staged) returned _ {
+              any folders.check(folder) returned checked {
+                identical(folder, staged) and identical(checked, next)
+              } and folders.checksums(staged) returned files
+            }
+        }
+      }
+    }
+  }
+
   // Nothing else writes.
   claim never uses files except [
     files.read,
@@ -357,6 +375,19 @@ fn Store.require_approval(
   files: Checksums,
   approval: Approval,
 ) {
+  // Unless it's approved outright, or has just the live one's recorded files, no line lacks
+  // approval.
+  claim if succeeds and approval is :listed(file, day) {
+    any recorded_files(top, generation) returned some(published) {
+      identical(top, @top) and generation == live and published == files
+    }
+      or any read_intact(top, generation) returned found {
+        identical(top, @top)
+          and generation == live
+          and reports.unapproved(changes.between(found, next, day), file).is_empty()
+      }
+  }
+
   :listed(approved, first_day) = approval else return
 
   // Its own files change nothing if the live timetable is intact, and repair it if it isn't.
@@ -426,12 +457,37 @@ fn cannot_check(top: io.Folder, generation: Generation, state: Str) -> Refused {
 
 // Returns the checksums that the live generation was published with, if they're on record.
 fn recorded_files(top: io.Folder, live: Generation) -> Checksums? {
+  claim if succeeds {
+    any record_in(parent, generation) returned found {
+      identical(parent, top)
+        and generation == live
+        and if found is some(:files(published)) { result == published } else { result is none }
+    }
+  }
+
   record = record_in(top, live) catch Refused(e) { fail Damaged { live, problems: [e.reason] } }
   if record is some(:files(published)) { published } else { none }
 }
 
 // Reads the live timetable, to compare another with it. The caller has to keep cleanup away.
 fn read_intact(top: io.Folder, live: Generation) -> Timetable {
+  // It's that generation's own folder that has passed, with just the files that are on record.
+  claim if succeeds {
+    any folders.check(opened) returned passed {
+      was_opened_at(opened, top, folder_of(live))
+        and identical(passed, result)
+        and any recorded_files(parent, generation) returned recorded {
+          identical(parent, top)
+            and generation == live
+            and if recorded is some(expected) {
+              any folders.checksums(summed) returned found {
+                identical(summed, opened) and found == expected
+              }
+            }
+        }
+    }
+  }
+
   published = recorded_files(top, live)
   folder = unless_gone(top, live, () => top.subfolder(folder_of(live)))
 
@@ -743,6 +799,10 @@ pub fn pin(path: Path) -> Pin {
 
 // Reads the live timetable as a reader would, with no turn to wait for and no right to write.
 pub fn live_timetable(path: Path) -> Timetable {
+  claim before read_intact(opened, generation) {
+    live_in(opened) returned some(generation) and try_to_hold(opened, generation) returned some(_)
+  }
+
   top = io.Folder.open_to_read(path)
   loop {
     live = live_in(top) else fail nothing_published(top)
