@@ -161,6 +161,5 @@ proof fn lines_read_back(texts: [Text]) {
   if texts.size > 0 {
     lines_read_back(texts[1..])
     prove as_printed(texts) == texts[0].bytes + ['\n'] + as_printed(texts[1..])
-    parts_join(texts[0], '\n', as_printed(texts[1..]))
   }
 }
