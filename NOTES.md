@@ -10,7 +10,7 @@
 4. A sound timetable is accepted, given the approval that it needs. One that's turned away has its offending sailings named, and the live one stays as it was.
 5. Cleanup never removes the live timetable, a spare, or one that somebody holds. It removes the old ones that nobody holds, and names the processes that keep the rest.
 6. A rollback goes to the timetable that was live before this one was published, and never to one that was withdrawn or never went live.
-7. A rollback to a generation that was published with a record gives readers exactly the files that were published, or is refused.
+7. A rollback to a generation that was published with a record gives readers exactly the files that were published, or is refused, within the limit that README.md gives.
 8. A folder whose name is only a number, and that `ferry` didn't make, is never listed, removed or made live, within the limit that README.md gives.
 9. A store that was written before there were records, or that's copied whole or moved, still publishes, reads, rolls back and cleans up.
 10. No publish cancels or changes a live sailing that counts without approval, even if another publish or a rollback came after the list was made.
