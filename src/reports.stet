@@ -1,5 +1,5 @@
 // The list of changes that people read, and hand back to approve them.
-import printf { replace_control_chars }
+import printf
 import time
 import ./changes { Comparison, Trip }
 import ./sailings { Minute, minutes_per_day }
@@ -102,17 +102,18 @@ fn counts(comparison: Comparison) -> Text {
   "{cancelled.size} cancelled, {changed.size} changed, {added.size} added, {unchanged} unchanged"
 }
 
-fn cancelled_line(trip: Trip) -> Line {
-  Line { departs: trip.departs, text: "cancelled {replace_control_chars(describe(trip))}" }
-}
+fn cancelled_line(trip: Trip) -> Line { line_about(trip, "cancelled", describe(trip)) }
 
 fn changed_line(was: Trip, now: Trip) -> Line {
-  details = "{describe(was)}; now {times_and_boat(now)}"
-  Line { departs: was.departs, text: "changed {replace_control_chars(details)}" }
+  line_about(was, "changed", "{describe(was)}; now {times_and_boat(now)}")
 }
 
-fn added_line(trip: Trip) -> Line {
-  Line { departs: trip.departs, text: "added {replace_control_chars(describe(trip))}" }
+fn added_line(trip: Trip) -> Line { line_about(trip, "added", describe(trip)) }
+
+fn line_about(trip: Trip, kind: Str, details: Str) -> Line {
+  proved require is_plain(kind)
+
+  Line { departs: trip.departs, text: "{kind} {printf.replace_control_chars(details)}" }
 }
 
 fn describe(trip: Trip) -> Text {
