@@ -1,7 +1,7 @@
 # Notes
 
 ## Open questions
-- **Should `changes` say that a folder would repair a damaged live timetable?** It's assumed that the ticket's exception is for `publish` alone, so `changes` exits with 1 even for exactly the recorded files.
+- **Should a folder repair a damaged live timetable that an earlier `ferry` published with clutter?** It's assumed not. A repair needs exactly the recorded files, and clutter is no longer published, so replacing that one takes `--approve-all`.
 
 ## Rules that must always hold
 1. A reader sees one whole timetable for as long as it runs, whatever is published, rolled back or cleaned up meanwhile.
@@ -16,6 +16,7 @@
 10. No publish cancels or changes a live sailing that counts without approval, even if another publish or a rollback came after the list was made.
 11. Every sailing that counts, on either side of a comparison, is accounted for exactly once.
 12. A list that `changes` printed always approves that same folder, against the same live timetable and date.
+13. A folder with clutter gets the same answer, and publishes the same files, as that folder without it.
 
 ## Other rules
 - All of a timetable's times are on one clock that never goes back. A fleet that crosses a time zone, or sails in the hour that's repeated each autumn, has to write its times in one offset, such as UTC.
@@ -23,17 +24,20 @@
 - A boat may leave in the minute that it arrives, and a sailing may end where it began.
 - A sailing has to arrive after it departs. An earlier time with no `+1` is refused, and isn't taken to mean the next day.
 - Names of boats and ports have to match exactly, apart from spaces around them. Every boat has to be in fleet.csv, once. Sailings' names needn't be unique.
-- A timetable with no sailings is turned away, and so is one that has a link, a pipe or a device in it, or CSV that isn't UTF-8.
+- A timetable with no sailings is turned away, and so is one that has a link, a pipe or a device in it, or CSV that isn't UTF-8, unless that's clutter.
 - A tab isn't a space, so a row that has one isn't skipped as empty. Nor is a row with the wrong number of cells, or one above the header.
 - Rows that can't be read are reported first. Boats are judged once there are none.
-- A folder that changes while it's being copied is turned away, even if its files keep their sizes and times. One that's half written and standing still can't be told from a finished one, so publish only when the drop is complete.
-- A store can't be inside a generation, such as `STORE/current`, or inside the folder that's published. Asking for `STORE/current/a/b` is refused too, but leaves `a` there, empty.
+- A folder that changes while it's being copied is turned away, even if its files keep their sizes and times. Clutter doesn't count, and since it moves the time of the folder that it's in, nor does a file that comes and goes again unseen. One that's half written and standing still can't be told from a finished one, so publish only when the drop is complete.
+- A store can't be inside a generation, such as `STORE/current`, or inside the folder that's published, even under a name that's clutter. Asking for `STORE/current/a/b` is refused too, but leaves `a` there, empty.
 - Published files are read-only, and otherwise follow the publisher's umask. A reader needs only to read the store.
 - Each publish makes a generation, even if nothing has changed. To undo a rollback, publish the withdrawn generation's folder. That fails if a cleanup gets to it first. An `.incoming` or `.old-` folder that a killed run has left can't be published.
 - A rollback compares its target with its record, and then judges it by the rules again. A link or a pipe counts as a changed or an added file. A file that can't be read is trouble, with exit code 2. A record that's damaged or missing gets the rollback refused, and with no record, a plain number that isn't live is no longer a generation.
 - A sailing that arrives at exactly 00:00 on the date of `--from` counts. With `--approve-all`, a good date has no effect.
 - Names are compared as they're written, but lines are ordered and approved as they're printed, with U+FFFD for each control character. A line approves every difference that prints as it does.
 - An approving line has to match byte for byte, in UTF-8, with no space added. The file's other lines may be in any encoding. It's read before the store is touched, even if nothing needs approval.
+- Clutter is only ignored in the folder that's given, even if that's a generation. The live timetable and a rollback's target are taken whole, since readers see all of them. So clutter that's added to one is damage, and sailings that an earlier `ferry` published in clutter need approval to be cancelled.
+- A folder that has nothing in it but clutter is published empty.
+- `changes` exits with 1 for a damaged live timetable, even if the folder would repair it.
 - An unsound folder is reported before anything about the live timetable.
 - A live generation whose whole folder has gone is damaged, and can be repaired. One with a file that can't be read is trouble, with exit code 2, except to a repair or `--approve-all`, which don't read its files.
 - An earlier `ferry` may still publish to a store that has records, so any store whose live generation has no record is an older one.
