@@ -2,13 +2,14 @@
 import codec
 import io
 import sha256 { Sha256 }
+import ./clutter
 import ./records { Checksums }
 import ./timetable { Rejected, Source, Timetable }
 
 const sailings_folder = "sailings"
 
-// Judges the timetable in a folder. Every file below sailings/ is read as sailings, whatever its
-// name, so that a reader can't find one there that wasn't checked.
+// Judges a generation, or a copy that's to become one. Every file below sailings/ is read as
+// sailings, even clutter, so that a reader can't find one there that wasn't checked.
 pub fn check(folder: io.Folder) -> Timetable {
   // What's judged is this folder's fleet.csv, and every file that it has below sailings/.
   claim before timetable.check(fleet_text, sources) {
@@ -27,7 +28,14 @@ pub fn check(folder: io.Folder) -> Timetable {
     any timetable.check(_, _) returned checked { identical(checked, result) }
   }
 
-  files = contents(folder).filter(entry => entry.stat.kind is :file).map(entry => entry.name)
+  judge(folder, contents(folder))
+}
+
+// Judges the scheduler's folder, as though its clutter weren't there.
+pub fn check_drop(folder: io.Folder) -> Timetable { judge(folder, drop_contents(folder)) }
+
+fn judge(folder: io.Folder, entries: [io.Entry]) -> Timetable {
+  files = entries.filter(entry => entry.stat.kind is :file).map(entry => entry.name)
   if not files.has(timetable.fleet_file) {
     fail Rejected { problems: ["there is no {timetable.fleet_file}"] }
   }
@@ -156,15 +164,21 @@ fn checksum(file: io.File) -> Text {
   codec.hex(hash.digest())
 }
 
-// Lists all that's below a folder. A link is refused, as what it leads to could change under a
-// reader.
+// Lists all that's below a folder.
 fn contents(folder: io.Folder) -> List<io.Entry> {
   claim if succeeds {
     io.Folder.walk(folder, "") returned result
       and every entry in result { entry.stat.kind is :file | :folder }
   }
 
-  entries = folder.walk(enter: _ => true)
+  only_plain(folder.walk(enter: _ => true))
+}
+
+// Lists all that's below the scheduler's folder, apart from its clutter.
+fn drop_contents(folder: io.Folder) -> List<io.Entry> { only_plain(clutter.list_without(folder)) }
+
+// A link is refused, as what it leads to could change under a reader.
+fn only_plain(take entries: List<io.Entry>) -> List<io.Entry> {
   problems = entries
     .filter(entry => entry.stat.kind is not :file | :folder)
     .map(entry => "{entry.name} is neither a plain file nor a folder")

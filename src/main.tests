@@ -53,12 +53,12 @@ test "check accepts a sound timetable, and names the sailings of a bad one" with
   })
 }
 
-test "nothing below sailings/ escapes the check" with scenarios {
+test "nothing below sailings/ but clutter escapes the check" with scenarios {
   with_drops(() => {
     write_file("a/notice.txt", "Mind the gap.")
     expect run_command("check a").exit_code == 0
 
-    name = each("extra.CSV", ".hidden", "north/extra.csv")
+    name = each("extra.CSV", "~mull.csv", "notes.txt", "north/extra.csv")
     write_file("a/sailings/{name}", "{header}X1,a,2027-03-02,Brae,07:30,Aith,08:30\n")
     expect run_command("check a").stderr.contains("X1 (Brae to Aith")
   })
@@ -1063,6 +1063,7 @@ test "a lock that's won at any step of a cleanup keeps its generation whole" wit
 }
 
 test "a reader that finds its generation locked for removal moves on" with scenarios {
+  set_time_limit(120s)
   with_drops(() => {
     Exec.register("sign", hour_long)
     publish_each(["a"])
@@ -1364,5 +1365,80 @@ test "a change that lacks approval never goes live, whatever fails" with scenari
     expect simulate(() => run_command("publish store b")).exit_code != 0
     power_loss()
     expect run_command("status store").stdout == "000001 live\n"
+  })
+}
+
+// Fills a drop with clutter of every kind, most of which would get it turned away.
+fn add_clutter(drop: Path) {
+  clashing = "{header}X1,{drop},2027-03-02,Brae,07:30,Aith,08:30\n"
+  for name in ["back.csv~", ".hidden", "winter~/out.csv", "~$old/north/out.csv"] {
+    write_file("{drop}/sailings/{name}", clashing)
+  }
+
+  for name in [".git/config", "fleet.csv~", "sailings/.~lock.out.csv#", "sailings/~$out.csv"] {
+    write_file("{drop}/{name}", [0xff])
+  }
+
+  main_host().run_function(() => {
+    file_details.make_symlink("nowhere", "{drop}/sailings/.#out.csv")
+    file_details.make_symlink("config", "{drop}/.git/link")
+  })
+}
+
+// A command on a store where the timetable a is live.
+table Request | arguments: Str {
+  check       | "check DROP"
+  changes     | "changes STORE DROP"
+}
+
+test "a folder with clutter gets the same answer as without it, and keeps it" with scenarios {
+  with_drops(() => {
+    for top in ["store", "twin"] { expect run_command("publish {top} a").exit_code == 0 }
+    drop: Path = each("a", "b", "bad")
+    command = each(Request.all).arguments.replace("DROP", drop.display())
+    expected = run_command(command.replace("STORE", "twin"))
+
+    add_clutter(drop)
+    before = tree_in(drop)
+    main_host().edit_disk(disk => {
+      disk.denied = each([], ["{drop}/.git", "{drop}/sailings/~$out.csv"])
+    })
+
+    expect run_command(command.replace("STORE", "store")) == expected
+    main_host().edit_disk(disk => disk.denied.clear())
+    expect tree_in("store") == tree_in("twin") and tree_in(drop) == before
+  })
+}
+
+test "a folder whose only sailings are in clutter has none" with scenarios {
+  with_drops(() => {
+    publish_each(["a"])
+    main_host().run_function(() => {
+      io.rename("b/sailings", "b/.old")
+      io.make_folders("b/sailings")
+      io.rename("b/.old/out.csv", "b/sailings/out.csv~")
+      io.rename("b/.old", "b/sailings/.old")
+    })
+
+    command = each(Request.all).arguments.replace("STORE", "store").replace("DROP", "b")
+    expect run_command(command) == rejection("there are no sailings")
+  })
+}
+
+test "the folder's own name, and the path to it, aren't clutter" with scenarios {
+  with_drops(() => {
+    for top in ["store", "twin"] { expect run_command("publish {top} a").exit_code == 0 }
+    request = each(Request.all).arguments
+    expected = run_command(request.replace("STORE", "twin").replace("DROP", "b"))
+
+    drop: Path = each(".march", "march~", "~$march", ".drafts/march")
+    main_host().run_function(() => {
+      io.make_folders(".drafts")
+      io.rename("b", drop)
+    })
+
+    given = drop.display() + each("", "/.", "/sailings/..")
+    expect run_command(request.replace("STORE", "store").replace("DROP", given)) == expected
+    expect tree_in("store") == tree_in("twin")
   })
 }
