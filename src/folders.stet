@@ -56,12 +56,13 @@ fn read_text(folder: io.Folder, name: Str) -> Text {
   folder.read(name).into_text() else fail Rejected { problems: ["{name} isn't UTF-8 text"] }
 }
 
-// Copies all that's below `from` into the empty folder `to`, as read-only files, and syncs nothing.
-// A copy of a folder that's still being written could be part of one timetable and part of another.
+// Copies all that's below `from`, apart from its clutter, into the empty folder `to`. It makes the
+// files read-only, and syncs nothing. A copy of a folder that's still being written could be part
+// of one timetable and part of another.
 pub fn copy_all(from: io.Folder, to: io.Folder) {
   // Every file is saved and then compared, and nothing is written anywhere but in `to`.
   claim if succeeds {
-    any contents(listed) returned entries {
+    any drop_contents(listed) returned entries {
       identical(listed, from) and every entry in entries {
         entry.stat.kind is :folder
           or (io.Folder.save_with(to, entry.name) returned _
@@ -77,14 +78,23 @@ pub fn copy_all(from: io.Folder, to: io.Folder) {
   claim before io.Folder.make_folders(folder, _, _, _) { identical(folder, to) }
   claim never uses files except [files.read, io.Folder.make_folders, io.Folder.save_with]
 
-  before = contents(from)
+  before = drop_contents(from)
   copy_entries(before, from, to) catch io.Error(e) {
     // A file that has gone, or been cut short, is no fault of the disk's.
-    if contents(from) == before { fail e }
+    if is_as_listed(from, before) { fail e }
     fail changed(from)
   }
 
-  if contents(from) != before { fail changed(from) }
+  if not is_as_listed(from, before) { fail changed(from) }
+}
+
+fn is_as_listed(folder: io.Folder, before: [io.Entry]) -> Bool {
+  drop_contents(folder).map(entry => stamp(entry)) == before.map(entry => stamp(entry))
+}
+
+// A folder's own time and size change whenever clutter comes or goes in it.
+fn stamp(entry: io.Entry) -> (Text, io.Stat?) {
+  (entry.name, if entry.stat.kind is :folder { none } else { entry.stat })
 }
 
 fn copy_entries(entries: [io.Entry], from: io.Folder, to: io.Folder) {

@@ -221,7 +221,7 @@ test "a bad timetable never goes live, whatever fails" with scenarios {
   })
 }
 
-const most_operations = 300
+const most_operations = 360
 
 // Runs a command, and pauses it before one of its file operations to do something else. A test
 // that calls this is run for each operation in turn.
@@ -533,11 +533,11 @@ fn files_in(folder: Path) -> Map<Text, List<u8>?> {
 test "a rollback gives readers the files that were published, or names each that differs"
     with scenarios {
   with_drops(() => {
-    write_file("a/notices/.fog, \"thick\"", "Expect delays.")
+    write_file("a/notices/fog, \"thick\"", "Expect delays.")
     write_file("a/blank", "")
     publish_each(["a", "b"])
     target: Path = "store/generations/000001"
-    (first, second) = each(("fleet.csv", "blank"), ("sailings/back.csv", "notices/.fog, \"thick\""))
+    (first, second) = each(("fleet.csv", "blank"), ("sailings/back.csv", "notices/fog, \"thick\""))
     mishaps = [(first, each(Mishap.all)), (second, each(Mishap.all))]
     main_host().run_function(() => {
       for (name, mishap) in mishaps { mishap.befall(target.inside(name) else panic("it's inside")) }
@@ -1389,6 +1389,9 @@ fn add_clutter(drop: Path) {
 table Request | arguments: Str {
   check       | "check DROP"
   changes     | "changes STORE DROP"
+  publish     | "publish STORE DROP"
+  approved    | "publish STORE DROP --approved ok"
+  approve_all | "publish STORE DROP --approve-all"
 }
 
 test "a folder with clutter gets the same answer as without it, and keeps it" with scenarios {
@@ -1440,5 +1443,67 @@ test "the folder's own name, and the path to it, aren't clutter" with scenarios 
     given = drop.display() + each("", "/.", "/sailings/..")
     expect run_command(request.replace("STORE", "store").replace("DROP", given)) == expected
     expect tree_in("store") == tree_in("twin")
+  })
+}
+
+test "a folder that has only clutter in it is published empty" with scenarios {
+  with_drops(() => {
+    write_file("a/notices/.keep", "")
+    publish_each(["a"])
+    expect names_in("store/current/notices") == []
+  })
+}
+
+test "clutter may come, go or change at any step of a publish" with scenarios {
+  set_time_limit(120s)
+  with_drops(() => {
+    expected = tree_in("b")
+    littered: List<Path> = ["b/.DS_Store", "b/sailings/out.csv~", "b/sailings/.old/out.csv"]
+    for file in littered { write_file(file.display(), "Expect delays.") }
+    change = each(Change.lengthen, Change.replace, Change.remove)
+    outcome = interrupt("publish store b", () => {
+      wait(1s)  // So the folder's time moves.
+      main_host().run_function(() => {
+        for file in littered { change.make(file) }
+        io.remove_tree("b/sailings/.old")
+        io.save("b/sailings/~$out.csv", "scheduler")
+      })
+    })
+
+    expect outcome == CommandResult { stdout: "published 000001: 2 sailings, 1 boat\n" }
+    expect tree_in("store/current") == expected
+  })
+}
+
+test "a file or a folder that becomes clutter during a publish, or stops being it, is a change"
+    with scenarios {
+  set_time_limit(120s)
+  with_drops(() => {
+    write_file("b/notices/fog.txt", "Expect delays.")
+    name: Path = each("b/notices", "b/notices/fog.txt")
+    backup: Path = "{name}~"
+    with_it = tree_in("b")
+    main_host().run_function(() => io.rename(name, backup))
+    without_it = tree_in("b").filter(((path, _)) => not path.contains("~"))
+
+    is_restored = each(false, true)
+    if not is_restored { main_host().run_function(() => io.rename(backup, name)) }
+    (from, to) = if is_restored { (backup, name) } else { (name, backup) }
+    outcome =
+      interrupt("publish store b", () => main_host().run_function(() => io.rename(from, to)))
+    if outcome.exit_code == 0 {
+      expect [with_it, without_it].has(tree_in("store/current"))
+    } else {
+      expect outcome == rejection("b changed while it was being copied")
+    }
+  })
+}
+
+test "a store can't be inside the folder, even as clutter" with scenarios {
+  with_drops(() => {
+    before = tree_in("a")
+    expect run_command("publish a/.store a")
+      == refusal("the store can't be inside the folder that's published")
+    expect tree_in("a") == before
   })
 }

@@ -218,7 +218,7 @@ pub fn open_drop(path: Path) -> io.Folder {
   drop
 }
 
-// Makes a copy of `drop` the live timetable.
+// Makes a copy of `drop`, without its clutter, the live timetable.
 pub fn Store.publish(self, drop: io.Folder, approval: Approval) -> (Generation, Timetable) {
   // The copy starts from nothing, and is complete before it's checked or flushed.
   claim before folders.copy_all(_, to) {
