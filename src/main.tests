@@ -2,9 +2,11 @@
 import exec { Script }
 import file_details
 import io
+import json
 import sim
 import tasks
 import ./generations
+import ./records
 import server/scenarios {
   CommandResult, check_concurrent, main_host, power_loss, read_file, read_file_bytes, remove_file,
   run_command, start_command, wait, write_file,
@@ -1505,5 +1507,81 @@ test "a store can't be inside the folder, even as clutter" with scenarios {
     expect run_command("publish a/.store a")
       == refusal("the store can't be inside the folder that's published")
     expect tree_in("a") == before
+  })
+}
+
+const hidden_sailing = "{header}H1,a,2027-03-03,Aith,08:00,Brae,09:00\n"
+
+test "clutter that's added to a generation is damage" with scenarios {
+  with_drops(() => {
+    publish_each(["a"])
+    name = each("sailings/.hidden", ".git/config", "fleet.csv~")
+    write_file("store/generations/000001/{name}", hidden_sailing)
+    expect run_command("changes store a") == damage_report("{name} was added")
+    expect run_command("publish store b --approved ok") == damage_report("{name} was added")
+
+    // As the folder that's given, it's like any other. So it repairs itself.
+    expect run_command("publish store store/current").exit_code == 0
+    expect tree_in("store/current") == tree_in("a")
+    expect run_command("rollback store") == rejection("{name} was added")
+  })
+}
+
+// Publishes the timetable a as an earlier ferry did, with its clutter, and with that on record.
+fn publish_with_clutter() {
+  publish_each(["a"])
+  for top in ["a", "store/generations/000001"] {
+    write_file("{top}/sailings/.hidden", hidden_sailing)
+    write_file("{top}/.git/config", "[core]\n")
+  }
+
+  main_host().run_function(() => {
+    files = folders.checksums(io.Folder.open_to_read("store/generations/000001"))
+    io.remove("store/generations/.record-000001")
+    io.save("store/generations/.record-000001", json.encode(records.Record.files(files)))
+  })
+}
+
+test "a sailing that went live in clutter isn't cancelled without approval" with scenarios {
+  with_drops(() => {
+    publish_with_clutter()
+    if each(false, true) { remove_records() }
+    drop = each("a", "store/current")
+    line = "cancelled H1, Aith to Brae: 2027-03-03 08:00-09:00, a\n"
+    list = run_command("changes store {drop}").stdout
+    expect list == "{line}1 cancelled, 0 changed, 0 added, 2 unchanged\n"
+    expect run_command("publish store {drop}") == lacks_approval(line)
+
+    write_file("list", list)
+    expect run_command("publish store {drop} --approved list").exit_code == 0
+    expect names_in("store/current/sailings") == ["back.csv", "out.csv"]
+
+    expect run_command("rollback store").exit_code == 0
+    expect tree_in("store/current") == tree_in("a")
+  })
+}
+
+test "a generation that has lost its clutter is damaged, and can't be repaired" with scenarios {
+  with_drops(() => {
+    publish_with_clutter()
+    name = each("sailings/.hidden", ".git/config")
+    remove_file("store/generations/000001/{name}")
+    expect run_command("publish store a") == damage_report("{name} is missing")
+    publish_each(["a"])
+    expect run_command("rollback store") == rejection("{name} is missing")
+  })
+}
+
+test "nothing below a generation's sailings/ escapes the check, even clutter" with scenarios {
+  with_drops(() => {
+    publish_each(["a", "b"])
+    remove_records()
+    name = each(".hidden", "back.csv~", ".old/extra.csv")
+    write_file(
+      "store/generations/000001/sailings/{name}",
+      "{header}X1,a,2027-03-02,Brae,07:30,Aith,08:30\n",
+    )
+    expect run_command("rollback store").stderr.contains("X1 (Brae to Aith")
+    expect is_live("b")
   })
 }
