@@ -16,11 +16,7 @@ pub fn check(folder: io.Folder) -> Timetable {
     was_read(folder, "fleet.csv", fleet_text)
       and every source in sources { was_read(folder, source.name, source.text) }
       and any contents(listed) returned entries {
-        identical(listed, folder) and every entry in entries {
-          if entry.stat.kind is :file and entry.name.starts_with("sailings/") {
-            any source in sources { source.name == entry.name }
-          }
-        }
+        identical(listed, folder) and has_all_sailings(sources, entries)
       }
   }
 
@@ -32,7 +28,23 @@ pub fn check(folder: io.Folder) -> Timetable {
 }
 
 // Judges the scheduler's folder, as though its clutter weren't there.
-pub fn check_drop(folder: io.Folder) -> Timetable { judge(folder, drop_contents(folder)) }
+pub fn check_drop(folder: io.Folder) -> Timetable {
+  // What's judged is as for `check`, from a listing that has no clutter, and none is ever read.
+  claim before timetable.check(fleet_text, sources) {
+    was_read(folder, "fleet.csv", fleet_text)
+      and every source in sources { was_read(folder, source.name, source.text) }
+      and any drop_contents(listed) returned entries {
+        identical(listed, folder) and has_all_sailings(sources, entries)
+      }
+  }
+
+  claim before io.Folder.read(_, path, _) { not clutter.is_clutter(path) }
+  claim if succeeds {
+    any timetable.check(_, _) returned checked { identical(checked, result) }
+  }
+
+  judge(folder, drop_contents(folder))
+}
 
 fn judge(folder: io.Folder, entries: [io.Entry]) -> Timetable {
   files = entries.filter(entry => entry.stat.kind is :file).map(entry => entry.name)
@@ -44,6 +56,14 @@ fn judge(folder: io.Folder, entries: [io.Entry]) -> Timetable {
     .filter(name => name.starts_with("{sailings_folder}/"))
     .map(name => Source { name, text: read_text(folder, name) })
   timetable.check(read_text(folder, timetable.fleet_file), sources)
+}
+
+spec fn has_all_sailings(sources: [Source], entries: [io.Entry]) -> Bool {
+  every entry in entries {
+    if entry.stat.kind is :file and entry.name.starts_with("sailings/") {
+      any source in sources { source.name == entry.name }
+    }
+  }
 }
 
 spec fn was_read(folder: io.Folder, name: Str, text: Str) -> Bool {
@@ -76,6 +96,12 @@ pub fn copy_all(from: io.Folder, to: io.Folder) {
   }
 
   claim before io.Folder.make_folders(folder, _, _, _) { identical(folder, to) }
+
+  // No clutter is opened, or gets into the copy.
+  claim before io.Folder.open(_, path) { not clutter.is_clutter(path) }
+  claim before io.Folder.save_with(_, path, _, _, _) { not clutter.is_clutter(path) }
+  claim before io.Folder.make_folders(_, path, _, _) { not clutter.is_clutter(path) }
+
   claim never uses files except [files.read, io.Folder.make_folders, io.Folder.save_with]
 
   before = drop_contents(from)
@@ -185,7 +211,14 @@ fn contents(folder: io.Folder) -> List<io.Entry> {
 }
 
 // Lists all that's below the scheduler's folder, apart from its clutter.
-fn drop_contents(folder: io.Folder) -> List<io.Entry> { only_plain(clutter.list_without(folder)) }
+fn drop_contents(folder: io.Folder) -> List<io.Entry> {
+  claim if succeeds {
+    clutter.list_without(folder) returned result
+      and every entry in result { entry.stat.kind is :file | :folder }
+  }
+
+  only_plain(clutter.list_without(folder))
+}
 
 // A link is refused, as what it leads to could change under a reader.
 fn only_plain(take entries: List<io.Entry>) -> List<io.Entry> {
