@@ -47,6 +47,12 @@ pub fn check_drop(folder: io.Folder) -> Timetable {
 }
 
 fn judge(folder: io.Folder, entries: [io.Entry]) -> Timetable {
+  claim before timetable.check(fleet_text, sources) {
+    was_read(folder, "fleet.csv", fleet_text)
+      and every source in sources { was_read(folder, source.name, source.text) }
+      and has_all_sailings(sources, entries)
+  }
+
   files = entries.filter(entry => entry.stat.kind is :file).map(entry => entry.name)
   if not files.has(timetable.fleet_file) {
     fail Rejected { problems: ["there is no {timetable.fleet_file}"] }
