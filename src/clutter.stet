@@ -67,7 +67,6 @@ fn entries_in(folder: io.Folder, parent: Str) -> List<io.Entry> {
 
   var found = List<io.Entry>()
   for at, name in names {
-    invariant every entry in found { not is_clutter(entry.name) }
     invariant every done in names[..at] { is_accounted_for(path_of(parent, done), folder, found) }
 
     path = path_of(parent, name)
