@@ -56,3 +56,56 @@ Each was tried. These follow the rules as written, but could hurt.
 - Size: 365,000 sailings that all differ or all clash (under 2 s), 16,384 columns, a 1 GB file, 600 nested folders, 2,000 generations, and 40,000 folders (8 s to publish).
 
 Not tried: real power cuts, and anything that needs a second user or an unreadable file, since the review ran as root.
+
+## 2027-01-06, second review, of 5cb0de3
+The code is the same as above, so those three bugs are still open. This review looked elsewhere.
+
+### Bugs
+Both were seen in a release build. Each starts with no store.
+
+**4. After a killed publish and one by an earlier `ferry`, a route is cancelled without approval, and can't be rolled back to.** `oldferry` is built from 94aaa99, before there were records. The kill has to land in the short time between saving the record and naming the generation.
+
+    cp -r sample d; rm d/sailings/barra.csv
+    ferry publish s d
+    strace -o /dev/null -e inject=renameat2:signal=KILL:when=2 ferry publish s d
+    oldferry publish s sample    # 000002-after-000001, with the Barra route
+    ferry changes s d
+    ferry publish s d
+    ferry rollback s
+
+README.md says that an earlier `ferry` may still publish to a store that has records, and nobody touches a generation or a record here. So `changes` should list B1 and B2 as cancelled, and the publish should be refused until they're approved (NOTES.md, rule 10). That's what happens without the kill. Instead:
+- `changes` exited with 1 and called the live timetable damaged (`sailings/barra.csv was added`), though it was identical to sample/. Publishing sample/ again was refused likewise.
+- The publish of `d` exited with 0, with no approval, and the Barra route was gone.
+- The rollback to the intact `000002-after-000001` was refused, with `sailings/barra.csv was added`.
+
+A cleanup after `oldferry`'s publish doesn't help.
+
+**5. A sound timetable can't be published through a link that's kept in the store's folder.**
+
+    mkdir s; ln -s ../sample s/inbox
+    ferry check s/inbox        # the timetable is sound
+    ferry publish s s/inbox
+
+It should publish (rule 4, and the ticket's "the name of the folder that I give, and the path to it, don't count"). A real folder in the store works, and so does a link anywhere else. It exited with 2 and `s/inbox: access is denied`, after a line that tells the scheduler to edit package.stet. So do `changes s s/inbox`, `publish . inbox` from the store, a link partway along the path (`s/drops/2027/march`), and `--approved s/ok` where that's a link out of the store. Nothing is lost, and giving the real path works.
+
+### For the owner to decide
+Each was tried, and none is in the list above.
+- **Waiting commands go in no set order.** Of two publishes that were started a second apart on a busy store, the earlier one ended up live in 12 of 20 tries. In 3 of 10, a rollback overtook the publish that it was meant to undo, so it withdrew the good timetable and the other then went live.
+- **A rollback or a publish whose output goes to a full disk takes effect, but exits with 101.** It says only that it couldn't write its output, and README.md doesn't give that code. A second try at the rollback went two steps back.
+- **A suspended publish blocks an urgent rollback, silently.** `rollback` and `status` both wait, and neither says for what. Readers carry on.
+- **A mistyped store is a success.** `publish typo d` made a new store, asked for no approval and printed `published 000001`, while the real store stayed as it was.
+- **Sailings in the wrong place are published unjudged.** A clashing sailing in `tiree.csv` beside fleet.csv, or in `Sailings/`, went live with no mention from `changes`.
+- **A boat can jump between timetables.** The live one left Storm Petrel at Oban, and the next day's, published with `--from`, started her at Tiree.
+- **Losing the hidden records turns off the checks, silently.** With `.record-*` deleted, as by a tidy-up of dot files, a rollback put a timetable live that had lost barra.csv.
+- **In an older store, a folder of yours can become a spare later.** My `000002` was left alone at first. After a cleanup and a rollback it was listed as a spare, and three publishes later, cleanup deleted it. README.md does warn against such a name.
+- **One publish under umask 077 makes the live generation private** (mode 700), in a store that others could read until then.
+
+### What else was tried
+- 4,199 runs of the built program with one real system call failed (EIO, ENOSPC, EMFILE) or killed, at each file call of `publish`, `rollback`, `cleanup`, `changes` and `read`. None left a torn timetable, reported a false success or ignored a failed flush.
+- 398 random histories of 30 steps against a separate model, mixing both versions of `ferry`, kills, held locks, damage, the scheduler's own folders and copying the store. That found bug 4.
+- Unreadable and read-only files and folders, in the drop, its clutter, generations and records, as root without its right to override permissions. A file under another program's lease. Links in place of a generation or generations/.
+- The wrapper: 13 signals, to it and to its group, Ctrl-Z and `fg` at a terminal, nohup, ignored and blocked signals, closed streams, and words and variables that aren't UTF-8. With 300 readers, cleanup named all 600 processes, and `--wait` finished after them.
+- CSV with CR line ends, unclosed quotes, NULs, padded headers and cells of several lines, whose line numbers were right.
+- Names of 255 bytes, a path of 5,000, and 70,000 files (10 s to publish).
+
+Not tried: real power cuts, and a second user.
