@@ -1585,3 +1585,46 @@ test "nothing below a generation's sailings/ escapes the check, even clutter" wi
     expect is_live("b")
   })
 }
+
+fn delete(folder: Path) { main_host().run_function(() => io.remove_tree(folder)) }
+
+fn move(from: Path, to: Path) { main_host().run_function(() => io.rename(from, to)) }
+
+test "a cleanup while the live folder is missing spares the scheduler's 000001" with scenarios {
+  with_drops(() => {
+    write_file("store/generations/000001/notes.txt", "mine")
+    publish_each(["a", "a"])
+    delete("store/generations/000003-after-000002")
+    for _ in 0..2 { expect run_command("cleanup store") == CommandResult {} }
+    expect read_file("store/generations/000001/notes.txt") == "mine"
+  })
+}
+
+test "damage is still noticed in a live folder that was away during a cleanup" with scenarios {
+  with_drops(() => {
+    publish_each(["a"])
+    move("store/generations/000001", "away")
+    expect run_command("cleanup store") == CommandResult {}
+    move("away", "store/generations/000001")
+    Damage.lose_a_route.befall_first_generation()
+
+    problem = Damage.lose_a_route.problem
+    expect run_command("publish store store/current") == damage_report(problem)
+    expect run_command("publish store a").exit_code == 0
+    expect run_command("rollback store") == rejection(problem)
+  })
+}
+
+test "a live folder that has gone can still be repaired after a cleanup" with scenarios {
+  with_drops(() => {
+    publish_each(["a"])
+    delete("store/generations/000001")
+    expect run_command("cleanup store") == CommandResult {}
+    expect run_command("publish store a")
+      == CommandResult { stdout: "published 000002-after-000001: 2 sailings, 1 boat\n" }
+
+    // Now that it isn't live, a cleanup frees its name.
+    expect run_command("cleanup store") == CommandResult {}
+    expect names_in("store/generations") == with_records(["000002-after-000001"])
+  })
+}
