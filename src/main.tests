@@ -1628,3 +1628,82 @@ test "a live folder that has gone can still be repaired after a cleanup" with sc
     expect names_in("store/generations") == with_records(["000002-after-000001"])
   })
 }
+
+fn live_name(top: Path) -> Text? {
+  target = main_host().run_function(() => {
+    if io.exists("{top}/current") { some(file_details.link_target("{top}/current")) } else { none }
+  })
+
+  (try target).utf8_lossy().trim_prefix("generations/")
+}
+
+fn relink(top: Path, name: Str) {
+  main_host().run_function(() => {
+    io.remove("{top}/current")
+    file_details.make_symlink_below(io.Folder.open_to_edit(top), "current", "generations/{name}")
+    io.sync_tree(top)
+  })
+}
+
+// Publishes as ferry did before there were records. It took every number for a generation's.
+fn publish_as_earlier(top: Path, drop: Path) {
+  main_host().run_function(() => io.make_folders("{top}/generations"))
+  numbers = names_in("{top}/generations").filter_map(name => generations.parse(name)?.number)
+  own = ((numbers.max() else 0) + 1).zero_pad(6)
+  name = if live_name(top) is some(live) { "{own}-after-{live[..6]}" } else { own }
+  for file, bytes in files_in(drop) {
+    write_file("{top}/generations/{name}/{file}", bytes else panic("it's a plain file"))
+  }
+
+  relink(top, name)
+}
+
+type Event = run(Step) | earlier_publish | take_a_name | lose_a_route | lose_the_folder
+
+fn Event.befall_store(self) {
+  live: Path = "store/generations/{live_name("store") else panic("something is live")}"
+  match self {
+    :run(step) => _ = run_command(step.arguments.replace("STORE", "store"))
+    :earlier_publish => publish_as_earlier("store", "c")
+    :take_a_name => {
+      taken = names_in("store/generations")
+      name = own_names.first_where(name => not taken.has(name)) else return
+      write_file("store/generations/{name}/notes.txt", "mine")
+    }
+    :lose_a_route => main_host().run_function(() => io.remove("{live}/sailings/back.csv"))
+    :lose_the_folder => delete(live)
+  }
+}
+
+// The numbered folders that status doesn't list.
+fn schedulers_folders() -> List<Text> {
+  listed = run_command("status store").stdout
+  names_in("store/generations")
+    .filter(name => generations.parse(name) is not none and not listed.words().has(name))
+}
+
+// What's said of the live timetable and of its two spares. It leaves the store as it was.
+fn verdicts(top: Path) -> List<CommandResult> {
+  live = live_name(top) else panic("something is live")
+  answers = ["changes {top} b", "rollback {top}", "rollback {top}"].map(line => run_command(line))
+  relink(top, live)
+  answers
+}
+
+test "cleanup changes neither whose folders are whose, nor what's damaged" (events: List<Event>)
+    with scenarios {
+  set_time_limit(120s)
+  with_drops(() => {
+    if each(false, true) { write_file("store/generations/000001/notes.txt", "mine") }
+    publish_each(["a"])
+    for event in events.first_items(8) { event.befall_store() }
+    before = (schedulers_folders(), verdicts("store"))
+
+    live = live_name("store") else panic("something is live")
+    is_away = each(false, true) and names_in("store/generations").has(live)
+    if is_away { move("store/generations/{live}", "away") }
+    expect run_command("cleanup store").exit_code == 0
+    if is_away { move("away", "store/generations/{live}") }
+    expect (schedulers_folders(), verdicts("store")) == before
+  })
+}

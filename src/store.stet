@@ -642,11 +642,14 @@ pub fn Store.clean_up(self) -> List<(Text, Outcome)> {
 
 // Removes each record whose generation has gone, or never came.
 fn Store.clear_stray_records(self, history: History) {
+  // The live one keeps its record even with no folder, or the store would pass for an older one.
   claim before io.Folder.remove(top, path, _) {
     identical(top, @top)
       and io.Folder.sync(@top, shelf) returned _
       and (path == new_record or any generation: Generation {
-        path == record_file_of(generation) and not history.all.has(generation)
+        path == record_file_of(generation)
+          and not history.all.has(generation)
+          and generation != history.live
       })
   }
 
