@@ -17,6 +17,7 @@
 11. Every sailing that counts, on either side of a comparison, is accounted for exactly once.
 12. A list that `changes` printed always approves that same folder, against the same live timetable and date.
 13. A folder with clutter gets the same answer, and publishes the same files, as that folder without it.
+14. Cleanup never changes which folders count as the scheduler's, or whether a generation that it keeps counts as damaged.
 
 ## Other rules
 - All of a timetable's times are on one clock that never goes back. A fleet that crosses a time zone, or sails in the hour that's repeated each autumn, has to write its times in one offset, such as UTC.
@@ -39,7 +40,7 @@
 - A folder that has nothing in it but clutter is published empty.
 - `changes` exits with 1 for a damaged live timetable, even if the folder would repair it.
 - An unsound folder is reported before anything about the live timetable.
-- A live generation whose whole folder has gone is damaged, and can be repaired. One with a file that can't be read is trouble, with exit code 2, except to a repair or `--approve-all`, which don't read its files.
+- A live generation whose whole folder has gone is damaged, and can be repaired, even after a cleanup. One with a file that can't be read is trouble, with exit code 2, except to a repair or `--approve-all`, which don't read its files.
 - An earlier `ferry` may still publish to a store that has records, so any store whose live generation has no record is an older one.
 - A store with no `current` link has nothing live, so a publish there needs no approval. It's an older one only if it has an `-after-` name with no record. So a `000001` that's there before the first publish is left alone, even if an earlier `ferry` was killed just after making it.
 - After a kill, or a message that a generation "may be live", look at `status` before repeating a rollback, since each one goes a step further back.

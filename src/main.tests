@@ -1648,7 +1648,9 @@ fn relink(top: Path, name: Str) {
 // Publishes as ferry did before there were records. It took every number for a generation's.
 fn publish_as_earlier(top: Path, drop: Path) {
   main_host().run_function(() => io.make_folders("{top}/generations"))
-  numbers = names_in("{top}/generations").filter_map(name => generations.parse(name)?.number)
+  var taken = names_in("{top}/generations")
+  if live_name(top) is some(live) { taken.push(live) }
+  numbers = taken.filter_map(name => generations.parse(name)?.number)
   own = ((numbers.max() else 0) + 1).zero_pad(6)
   name = if live_name(top) is some(live) { "{own}-after-{live[..6]}" } else { own }
   for file, bytes in files_in(drop) {

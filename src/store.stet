@@ -660,7 +660,8 @@ fn Store.clear_stray_records(self, history: History) {
   for name in @top.list_names(shelf) {
     if "{shelf}/{name}" == new_record { @top.remove(new_record) }
     generation = named_after(record_prefix, name) else continue
-    if not history.all.has(generation) { @top.remove(record_file_of(generation)) }
+    if generation == history.live or history.all.has(generation) { continue }
+    @top.remove(record_file_of(generation))
   }
 }
 
