@@ -1709,3 +1709,33 @@ test "cleanup changes neither whose folders are whose, nor what's damaged" (even
     expect (schedulers_folders(), verdicts("store")) == before
   })
 }
+
+// Leaves what a publish of b does if it's killed between saving its record and naming its copy.
+fn kill_before_naming() {
+  was_live = live_name("store")
+  publish_each(["b"])
+  name = live_name("store") else panic("something is live")
+  move("store/generations/{name}", "store/generations/.old-{name}")
+  if was_live is some(live) {
+    relink("store", live)
+  } else {
+    main_host().run_function(() => io.remove("store/current"))
+  }
+}
+
+test "a killed publish's record isn't taken for that of an earlier ferry's generation"
+    with scenarios {
+  with_drops(() => {
+    if each(true, false) { publish_each(["b"]) }
+    kill_before_naming()
+    publish_as_earlier("store", "a")
+    if each(false, true) { expect run_command("cleanup store").exit_code == 0 }
+
+    expect run_command("changes store b")
+      == CommandResult { stdout: boat_change("a", "b") + two_changed }
+    expect run_command("publish store b") == lacks_approval(boat_change("a", "b"))
+    expect run_command("publish store b --approved ok").exit_code == 0
+    expect run_command("rollback store").exit_code == 0
+    expect is_live("a")
+  })
+}
