@@ -1660,12 +1660,19 @@ fn publish_as_earlier(top: Path, drop: Path) {
   relink(top, name)
 }
 
-type Event = run(Step) | earlier_publish | take_a_name | lose_a_route | lose_the_folder
+type Event =
+  | run(Step)
+  | killed_publish
+  | earlier_publish
+  | take_a_name
+  | lose_a_route
+  | lose_the_folder
 
 fn Event.befall_store(self) {
   live: Path = "store/generations/{live_name("store") else panic("something is live")}"
   match self {
     :run(step) => _ = run_command(step.arguments.replace("STORE", "store"))
+    :killed_publish => kill_before_naming()
     :earlier_publish => publish_as_earlier("store", "c")
     :take_a_name => {
       taken = names_in("store/generations")
@@ -1737,5 +1744,79 @@ test "a killed publish's record isn't taken for that of an earlier ferry's gener
     expect run_command("publish store b --approved ok").exit_code == 0
     expect run_command("rollback store").exit_code == 0
     expect is_live("a")
+  })
+}
+
+test "a publish that's interrupted before it goes live changes nothing about later approval"
+    with scenarios {
+  set_time_limit(120s)
+  with_drops(() => {
+    if each(false, true) { publish_each(["c"]) }
+    _ = simulate(() => run_command("publish store b --approve-all"))
+    if each(true, false) { publish_as_earlier("store", "a") } else { publish_each(["a"]) }
+
+    // The timetable a is compared as it is, and again once it's been replaced and rolled back to.
+    listed = CommandResult { stdout: boat_change("a", "b") + two_changed }
+    expect run_command("changes store b") == listed
+    publish_as_earlier("store", "d")
+    expect run_command("rollback store").exit_code == 0
+    expect run_command("publish store b") == lacks_approval(boat_change("a", "b"))
+  })
+}
+
+test "whatever interrupts the clearing of a killed publish, the other generation stays intact"
+    with scenarios {
+  set_time_limit(120s)
+  with_drops(() => {
+    kill_before_naming()
+    publish_as_earlier("store", "a")
+    command = each("cleanup store", "publish store bad")
+    _ = simulate(() => run_command(command))
+    power_loss()
+    expect run_command("changes store b")
+      == CommandResult { stdout: boat_change("a", "b") + two_changed }
+  })
+}
+
+test "changes isn't misled by a killed publish that's cleared away at any of its steps"
+    with scenarios {
+  with_drops(() => {
+    kill_before_naming()
+    publish_as_earlier("store", "a")
+    outcome = interrupt("changes store b", () => {
+      expect run_command("cleanup store") == CommandResult { stdout: "removed .old-000001\n" }
+    })
+
+    expect outcome == CommandResult { stdout: boat_change("a", "b") + two_changed }
+  })
+}
+
+test "an earlier ferry's 000001 is cleaned up in its turn, even after a killed publish"
+    with scenarios {
+  with_drops(() => {
+    kill_before_naming()
+    publish_as_earlier("store", "a")
+    publish_each(["b", "c", "d"])
+    expect run_command("cleanup store") == CommandResult { stdout: "removed 000001\n" }
+  })
+}
+
+test "a stray .old- name doesn't hide damage, before a cleanup or after it" with scenarios {
+  with_drops(() => {
+    publish_each(["a"])
+    Damage.lose_a_route.befall_first_generation()
+    main_host().run_function(() => {
+      io.make_folders("empty")
+      file_details.make_symlink("/here/a", "link")
+    })
+
+    stray: Path = each("empty", "c", "ok", "link")
+    move(stray, "store/generations/.old-000001")
+    for command in ["changes store b", "publish store b"] {
+      expect run_command(command) == damage_report(Damage.lose_a_route.problem)
+    }
+
+    expect run_command("cleanup store") == CommandResult { stdout: "removed .old-000001\n" }
+    expect run_command("changes store b") == damage_report(Damage.lose_a_route.problem)
   })
 }
