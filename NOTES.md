@@ -18,6 +18,7 @@
 12. A list that `changes` printed always approves that same folder, against the same live timetable and date.
 13. A folder with clutter gets the same answer, and publishes the same files, as that folder without it.
 14. Cleanup never changes which folders count as the scheduler's, or whether a generation that it keeps counts as damaged.
+15. A publish that's killed before it goes live never changes what needs approval later, within the limit that README.md gives.
 
 ## Other rules
 - All of a timetable's times are on one clock that never goes back. A fleet that crosses a time zone, or sails in the hour that's repeated each autumn, has to write its times in one offset, such as UTC.
@@ -41,7 +42,7 @@
 - `changes` exits with 1 for a damaged live timetable, even if the folder would repair it.
 - An unsound folder is reported before anything about the live timetable.
 - A live generation whose whole folder has gone is damaged, and can be repaired, even after a cleanup. One with a file that can't be read is trouble, with exit code 2, except to a repair or `--approve-all`, which don't read its files.
-- An earlier `ferry` may still publish to a store that has records, so any store whose live generation has no record is an older one.
+- An earlier `ferry` may still publish to a store that has records, so any store whose live generation has no record is an older one. If it took the name of a killed publish, its generation counts as having a record with no checksums, so the store isn't an older one and the scheduler's `000001` is still left alone.
 - A store with no `current` link has nothing live, so a publish there needs no approval. It's an older one only if it has an `-after-` name with no record. So a `000001` that's there before the first publish is left alone, even if an earlier `ferry` was killed just after making it.
 - After a kill, or a message that a generation "may be live", look at `status` before repeating a rollback, since each one goes a step further back.
 - Publish, rollback, cleanup and status wait their turn. A reader or `changes` never waits for them, but does wait while some other program has an exclusive lock on the live generation.

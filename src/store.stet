@@ -10,6 +10,7 @@
 //
 // A record comes and goes while its folder is set aside as .old-NAME. So no crash parts a
 // generation from its record, or leaves one that vouches for whichever folder takes the name next.
+// An earlier ferry may take that name for a generation, which `own_record` allows for.
 //
 // Whoever changes a store holds an exclusive lock on its top folder. Readers never wait for that.
 import file_details
@@ -255,10 +256,15 @@ pub fn Store.publish(self, drop: io.Folder, approval: Approval) -> (Generation, 
       }
   }
 
-  // No record is replaced or removed but that of the name which is about to be used.
+  // No record is replaced or removed but that of the name which is about to be used, or one that
+  // says nothing of its generation's files.
   claim before Store.save_record(_, target, record) {
     any Store.history(_) returned history {
-      if record is :older { history.older.has(target) } else { is_unused(target, history) }
+      if record is :older {
+        history.older.has(target) or own_record(@top, target) returned some(:older)
+      } else {
+        is_unused(target, history)
+      }
     }
   }
 
@@ -320,6 +326,10 @@ pub fn Store.publish(self, drop: io.Folder, approval: Approval) -> (Generation, 
     fail Refused { reason: "there is no number after that of {shelf}/{e.highest}" }
   }
 
+  for other in all_named_after(retired_prefix, @top.list_names(shelf)) {
+    if history.all.has(other) { @discard_overtaken_attempt(other) }
+  }
+
   @discard_attempt(generation)
   checked = @stage(drop, approval, generation, history) catch e {
     // The first failure is the one to report. If this fails too, the next publish tries again.
@@ -340,6 +350,18 @@ spec fn is_unused(generation: Generation, history: History) -> Bool {
 fn Store.discard_attempt(self, generation: Generation) {
   @discard(incoming)
   @top.remove(record_file_of(generation))
+  @discard(aside_of(generation))
+}
+
+// Removes a killed publish's copy and checksums, if an earlier ferry has since taken their name.
+fn Store.discard_overtaken_attempt(self, generation: Generation) {
+  // The copy goes last, since nothing else shows whose checksums they were.
+  claim before Store.discard(_, _) { Store.save_record(self, generation, :older) returned _ }
+
+  if not @top.exists(record_file_of(generation)) { return }
+  record = own_record(@top, generation) catch Refused(_) { return }  // A damaged one stays so.
+  if record is not some(:older) { return }
+  @save_record(generation, :older)
   @discard(aside_of(generation))
 }
 
@@ -450,6 +472,38 @@ fn record_in(top: io.Folder, generation: Generation) -> Record? {
   json.decode_saved<Record>(saved) catch _ { fail cannot_check(top, generation, "damaged") }
 }
 
+// Returns the record to judge a generation by. One that lists exactly the files of .old-NAME is
+// from a publish that was killed, so NAME itself was made by an earlier ferry, which kept none.
+fn own_record(top: io.Folder, generation: Generation) -> Record? {
+  // Nothing else sets a saved record aside.
+  claim if succeeds {
+    any record_in(parent, named) returned saved {
+      identical(parent, top)
+        and named == generation
+        and (identical(result, saved)
+          or (result is some(:older)
+            and saved is some(:files(published))
+            and any folders.checksums(folder) returned found {
+              was_opened_at(folder, top, aside_of(generation)) and found == published
+            }))
+    }
+  }
+
+  // A writer replaces such a record before it deletes the folder, so the folder is read first.
+  set_aside = files_set_aside(top, generation)
+  record = record_in(top, generation)
+  if record is some(:files(published)) and set_aside == published { return :older }
+  record
+}
+
+// Returns none if there's no such folder, or it's being deleted.
+fn files_set_aside(top: io.Folder, generation: Generation) -> Checksums? {
+  if top.stat(aside_of(generation))?.kind != :folder { return none }
+  folders.checksums(top.subfolder(aside_of(generation))) catch io.Error { reason: :missing, .. } {
+    return none
+  }
+}
+
 fn cannot_check(top: io.Folder, generation: Generation, state: Str) -> Refused {
   file = top.name_of(record_file_of(generation))
   Refused { reason: "{file} is {state}, so {generation.name()} can't be checked" }
@@ -458,14 +512,14 @@ fn cannot_check(top: io.Folder, generation: Generation, state: Str) -> Refused {
 // Returns the checksums that the live generation was published with, if they're on record.
 fn recorded_files(top: io.Folder, live: Generation) -> Checksums? {
   claim if succeeds {
-    any record_in(parent, generation) returned found {
+    any own_record(parent, generation) returned found {
       identical(parent, top)
         and generation == live
         and if found is some(:files(published)) { result == published } else { result is none }
     }
   }
 
-  record = record_in(top, live) catch Refused(e) { fail Damaged { live, problems: [e.reason] } }
+  record = own_record(top, live) catch Refused(e) { fail Damaged { live, problems: [e.reason] } }
   if record is some(:files(published)) { published } else { none }
 }
 
@@ -524,7 +578,7 @@ pub fn Store.roll_back(self) -> Generation {
   // Unless it's from before there were records, it has just the files that its record lists.
   claim before Store.make_live(_, target) {
     any Store.history(_) returned history { history.older.has(target) }
-      or any record_in(top, generation) returned some(record) {
+      or any own_record(top, generation) returned some(record) {
         identical(top, @top)
           and generation == target
           and if record is :files(published) {
@@ -546,7 +600,7 @@ pub fn Store.roll_back(self) -> Generation {
   // It passed once, but somebody may have meddled with it since.
   folder = @top.subfolder(folder_of(earlier))
   if not history.older.has(earlier) {
-    record = record_in(@top, earlier) else fail cannot_check(@top, earlier, "missing")
+    record = own_record(@top, earlier) else fail cannot_check(@top, earlier, "missing")
     if record is :files(published) {
       problems = records.differences(published, folders.checksums(folder))
       if not problems.is_empty() { fail Rejected { problems } }
@@ -668,7 +722,13 @@ fn Store.clear_stray_records(self, history: History) {
 // Removes the link and the folders that killed runs have left.
 fn Store.clear_leftovers(self) -> List<(Text, Outcome)> {
   claim before io.Folder.remove(top, path, _) { identical(top, @top) and path == new_link }
-  claim never uses files except [files.read, io.Folder.remove, Store.discard]
+
+  // A record is only replaced by the one that its generation was already judged by.
+  claim before Store.save_record(_, generation, record) {
+    record is :older and own_record(@top, generation) returned some(:older)
+  }
+
+  claim never uses files except [files.read, io.Folder.remove, Store.save_record, Store.discard]
 
   var outcomes = List<(Text, Outcome)>()
   if @top.stat(new_link)?.kind == :link {
@@ -676,9 +736,13 @@ fn Store.clear_leftovers(self) -> List<(Text, Outcome)> {
   }
 
   for name in @top.list_names(shelf) {
-    if is_working(name) {
-      outcomes.push((name, attempt(() => @discard("{shelf}/{name}"))))
-    }
+    if not is_working(name) { continue }
+    outcome = attempt(() => {
+      if named_after(retired_prefix, name) is some(named) { @discard_overtaken_attempt(named) }
+      @discard("{shelf}/{name}")
+    })
+
+    outcomes.push((name, outcome))
   }
 
   outcomes
