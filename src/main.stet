@@ -78,6 +78,15 @@ spec fn has_turn(opened: Store) -> Bool {
 }
 
 fn main() -> u8 {
+  // A swap that has succeeded is reported so. The runtime changes the code if buffered output is
+  // lost, so there mustn't be any.
+  claim if Store.publish returned _ or Store.roll_back returned _ {
+    result == 0
+      and Console.print never called
+      and Console.line never called
+      and Stdout.write never called
+  }
+
   command = cli.read<Command>("ferry") catch e { return cli.report(e) }
   run(command) catch e {
     match e {
