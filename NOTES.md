@@ -19,6 +19,7 @@
 13. A folder with clutter gets the same answer, and publishes the same files, as that folder without it.
 14. Cleanup never changes which folders count as the scheduler's, or whether a generation that it keeps counts as damaged.
 15. A publish that's killed before it goes live never changes what needs approval later, within the limit that README.md gives.
+16. A publish or a rollback never reports failure just because its output met a full disk.
 
 ## Other rules
 - All of a timetable's times are on one clock that never goes back. A fleet that crosses a time zone, or sails in the hour that's repeated each autumn, has to write its times in one offset, such as UTC.
@@ -45,6 +46,7 @@
 - An earlier `ferry` may still publish to a store that has records, so any store whose live generation has no record is an older one. If it took the name of a killed publish, its generation counts as having a record with no checksums, so the store isn't an older one and the scheduler's `000001` is still left alone.
 - A store with no `current` link has nothing live, so a publish there needs no approval. It's an older one only if it has an `-after-` name with no record. So a `000001` that's there before the first publish is left alone, even if an earlier `ferry` was killed just after making it.
 - After a kill, or a message that a generation "may be live", look at `status` before repeating a rollback, since each one goes a step further back.
+- Output that's lost for any reason counts as it does on a full disk, except that a closed pipe ends `check`, `changes`, `status` and `cleanup` quietly, by SIGPIPE. A cleanup whose output meets a full disk still does all its work, even with `--wait`, and one with nothing to print exits with 0.
 - Publish, rollback, cleanup and status wait their turn. A reader or `changes` never waits for them, but does wait while some other program has an exclusive lock on the live generation.
 - Those who can read a store are trusted not to block it, as `flock STORE` does to publishing, and `flock STORE/current` to new readers.
 - Cleanup exits with 0 when it has to keep a generation. It removes what killed runs have left, and nothing that it doesn't recognize. With no `current` link, it removes nothing.

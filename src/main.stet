@@ -4,6 +4,7 @@ import exec
 import io
 import printf
 import sockets
+import system
 import tasks
 import time
 import unix
@@ -129,14 +130,14 @@ fn run(command: Command) -> u8 {
   match command {
     :check(folder) => check(folder.path())
     :changes(top, folder, options) => show_changes(top.path(), folder.path(), options)
-    :publish(top, folder, options) => publish(top.path(), folder.path(), options.approval())
+    :publish(top, folder, options) => return publish(top.path(), folder.path(), options.approval())
     :read(top, words) => return read(top.path(), words.texts())
-    :rollback(top) => roll_back(top.path())
+    :rollback(top) => return roll_back(top.path())
     :cleanup(top, options) => return clean_up(top.path(), options)
     :status(top) => status(top.path())
   }
 
-  0
+  finish_output()
 }
 
 fn check(folder: Path) {
@@ -172,7 +173,7 @@ fn Publish.approval(self) -> Approval {
   :listed(if @approved is some(file) { io.read(file.path()) } else { [] }, @from)
 }
 
-fn publish(top: Path, folder: Path, approval: Approval) {
+fn publish(top: Path, folder: Path, approval: Approval) -> u8 {
   // A mistyped folder mustn't leave a new store behind.
   _ = store.open_drop(folder)
   if io.is_within("{top}/generations", folder) {
@@ -185,7 +186,7 @@ fn publish(top: Path, folder: Path, approval: Approval) {
     opened.publish(store.open_drop(folder), approval)
   }
 
-  say("published {generation.name()}: {checked.summary()}")
+  report_swap("published {generation.name()}: {checked.summary()}")
 }
 
 // Returns the command's own exit code. Those for a command that didn't start are env(1)'s.
@@ -224,9 +225,9 @@ fn read(top: Path, words: [Text]) -> u8 {
   }
 }
 
-fn roll_back(top: Path) {
+fn roll_back(top: Path) -> u8 {
   generation = Store.open_to_edit(top).roll_back()
-  say("rolled back to {generation.name()}")
+  report_swap("rolled back to {generation.name()}")
 }
 
 fn clean_up(top: Path, options: Cleanup) -> u8 {
@@ -234,7 +235,7 @@ fn clean_up(top: Path, options: Cleanup) -> u8 {
   loop {
     outcomes = sweep(top, edit already_named)
     if outcomes.any(outcome => outcome is :failed(_)) { return exit_trouble }
-    if not options.wait or not outcomes.any(outcome => outcome is :held) { return 0 }
+    if not options.wait or not outcomes.any(outcome => outcome is :held) { return finish_output() }
     _ = tasks.sleep(1s)
   }
 }
@@ -287,6 +288,19 @@ fn held_by(processes: [Holder]) -> Text {
 
 // Other people choose the names in these lines, and mustn't be able to forge a line with one.
 fn say(line: Str) { Console.print(printf.replace_control_chars(line)) }
+
+// Returns the exit code of a command whose output is part of its job.
+fn finish_output() -> u8 {
+  :failed(reason) = Stdout.flush() else return 0
+  complain("the output was lost: {reason}")
+  exit_trouble
+}
+
+// The swap has been made, whatever becomes of its line. Any code but 0 would invite a second one.
+fn report_swap(line: Str) -> u8 {
+  io.write_stdout("{line}\n") catch _ { complain("this line of output was lost: {line}") }
+  0
+}
 
 fn complain(line: Str) {
   io.print_error("ferry: {printf.replace_control_chars(line)}")

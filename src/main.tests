@@ -179,7 +179,9 @@ test "whatever interrupts a publish, a whole timetable is live" with scenarios {
     publish_each(["a"])
     outcome = simulate(() => run_command("publish store b --approved ok"))
     expect is_live("a") or is_live("b")
-    if outcome.stderr.contains("ferry: ") and not outcome.stderr.contains("may be live") {
+    if outcome.stderr.starts_with("ferry: this line of output was lost: published") {
+      expect is_live("b")
+    } else if outcome.stderr.contains("ferry: ") and not outcome.stderr.contains("may be live") {
       expect is_live("a")
     }
 

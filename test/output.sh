@@ -24,3 +24,19 @@ done
 
 # This one has nothing to print.
 expect_exit 0 to_full_disk cleanup s
+
+all_to_full_disk() { "$PROGRAM" "$@" > /dev/full 2>&1; }
+with_no_output() { "$PROGRAM" "$@" >&-; }
+
+mkfifo pipe
+to_closed_pipe() { "$PROGRAM" "$@" 3<> pipe > pipe 3<&-; }
+
+for loss in all_to_full_disk with_no_output to_closed_pipe; do
+  expect_exit 0 "$loss" publish s a
+  expect_exit 0 "$loss" rollback s
+  expect_live 000003-after-000001
+  expect_exit 1 "$loss" publish s a/sailings
+done
+expect_exit 2 all_to_full_disk status s
+expect_exit 141 to_closed_pipe status s
+diff /dev/null err
