@@ -8,3 +8,45 @@ mkdir s
 ln -s ../a s/inbox
 expect_exit 0 "$PROGRAM" publish s s/inbox
 diff -r a s/current
+
+mkdir -p drops/2027
+cp -R a drops/2027/b
+rm drops/2027/b/sailings/barra.csv
+cp -R a drops/2027/linked
+ln -s ../../../a/fleet.csv drops/2027/linked/notice.txt
+"$PROGRAM" changes s drops/2027/b > drops/2027/ok
+
+mkdir s/links
+ln -s ../drops s/drops
+ln -s s/drops outside
+for name in b linked ok nowhere; do
+  ln -s "../drops/2027/$name" "s/$name"
+  ln -s "$PWD/drops/2027/$name" "s/links/$name"
+done
+mv s untouched
+
+# Prints each command's answer, with this path to drops/2027.
+answers() {
+  for command in \
+    "changes s $1/b" "changes s $1/linked" "changes s $1/nowhere" \
+    "publish s $1/b" "publish s $1/linked" "publish s $1/nowhere" \
+    "publish s $1/b --approved $1/ok" "publish s a --approved $1/nowhere"; do
+    rm -rf s
+    cp -R untouched s
+    { "$PROGRAM" $command 2>&1 || echo "exit code $?"; } | sed "s|$1/||"
+    readlink s/current
+  done
+}
+
+answers drops/2027 > expected
+expect_text expected 'published 000002-after-000001: 8 sailings'
+expect_text expected 'notice.txt is neither a plain file nor a folder'
+for path in s s/links s/drops/2027 outside/2027 s/inbox/../drops/2027 "$PWD/s"; do
+  answers "$path" | diff expected -
+done
+
+# No link in a store leads a write out of it.
+mkdir elsewhere t
+ln -s ../elsewhere t/generations
+expect_exit 2 "$PROGRAM" publish t a
+rmdir elsewhere
