@@ -2,7 +2,8 @@ stet 55 sha384:26ddffcae810c9e652173bd82c143449b901fbec22662ef3d37be99e9c436ea6b
 
 // All that this program may access. If its code needs more, stet check says what to add.
 limits src/main.stet
-  may read $1, $2, $--approved, /proc
+  // A link on the way to a timetable or a list may lead anywhere, even from inside the store.
+  may read anything
   may edit $1
   may run anything
   only src/reader may use programs
