@@ -1822,3 +1822,20 @@ test "a stray .old- name doesn't hide damage, before a cleanup or after it" with
     expect run_command("changes store b") == damage_report(Damage.lose_a_route.problem)
   })
 }
+
+test "a store that's deep in the live timetable leaves no folder there" with scenarios {
+  with_drops(() => {
+    publish_each(["a"])
+    expect run_command("publish store/current/x/y a") == refusal(nested)
+    expect tree_in("store/current") == tree_in("a")
+  })
+}
+
+test "a publish with its two folders swapped leaves nothing in the timetable" with scenarios {
+  with_drops(() => {
+    publish_each(["a"])
+    expect run_command("publish a store")
+      == rejection("current is neither a plain file nor a folder")
+    expect names_in("a") == ["fleet.csv", "sailings"]
+  })
+}
