@@ -1839,3 +1839,32 @@ test "a publish with its two folders swapped leaves nothing in the timetable" wi
     expect names_in("a") == ["fleet.csv", "sailings"]
   })
 }
+
+test "a publish that fails leaves nothing new in a timetable, wherever in it the store would be"
+    with scenarios {
+  with_drops(() => {
+    publish_each(["a", "b"])
+    main_host().run_function(() => {
+      file_details.make_symlink("store/current", "signs")
+      file_details.make_symlink("a/sailings", "routes")
+    })
+
+    before = tree_in(".")
+    published = ["store/current", "signs", "store/generations/000001", "store/generations/000009"]
+    timetable = each(published[..] + ["a", "routes", "/here/a"])
+    below = each("", "/", "/sailings", "/x", "/x/y/z", "//x/./y/", "/x/.", "/x/y/../z")
+    drop = each("store", "bad", "nowhere", if published.has(timetable) { "c" } else { "a" })
+    expect run_command("publish {timetable}{below} {drop}").exit_code != 0
+    expect tree_in(".") == before
+  })
+}
+
+test "a timetable that has a file called current gains nothing by being given as the store"
+    with scenarios {
+  with_drops(() => {
+    write_file("a/current", "It runs north on the flood.")
+    before = tree_in("a")
+    expect run_command("publish a b") == refusal("a/current isn't a link to a generation")
+    expect tree_in("a") == before
+  })
+}
