@@ -31,8 +31,9 @@
 - A tab isn't a space, so a row that has one isn't skipped as empty. Nor is a row with the wrong number of cells, or one above the header.
 - Rows that can't be read are reported first. Boats are judged once there are none.
 - A folder that changes while it's being copied is turned away, even if its files keep their sizes and times. Clutter doesn't count, and since it moves the time of the folder that it's in, nor does a file that comes and goes again unseen. One that's half written and standing still can't be told from a finished one, so publish only when the drop is complete.
-- A store can't be inside a generation, such as `STORE/current`, or inside the folder that's published, even under a name that's clutter. Asking for `STORE/current/a/b` is refused too, but leaves `a` there, empty.
-- The path to a folder, or to an approving file, may go through links, even ones in the store. For that `ferry` may read anywhere, but it writes only in the store.
+- A store can't be inside a generation, such as `STORE/current`, or inside the folder that's published, even under a name that's clutter. That's refused before any folder is made.
+- A first publish that's turned away leaves an empty store, except in a timetable, which is any folder that has a fleet.csv or is below one. There the folder is judged before the store is made, so only trouble with a file, or a folder that changes meanwhile, can leave one.
+- The path to a folder, or to an approving file, may go through links, even ones in the store. For that `ferry` may read anywhere, but it writes only in the store. The path to a store that's to be changed can't go through a link in that same store, as `s/self` does: that's denied, with exit code 2.
 - Published files are read-only, and otherwise follow the publisher's umask. A reader needs only to read the store.
 - Each publish makes a generation, even if nothing has changed. To undo a rollback, publish the withdrawn generation's folder. That fails if a cleanup gets to it first. An `.incoming` or `.old-` folder that a killed run has left can't be published.
 - A rollback compares its target with its record, and then judges it by the rules again. A link or a pipe counts as a changed or an added file. A file that can't be read is trouble, with exit code 2. A record that's damaged or missing gets the rollback refused, and with no record, a plain number that isn't live is no longer a generation.

@@ -59,14 +59,11 @@ claim never uses files except [
   io.Folder.open_or_create,
   io.Folder.open_to_edit,
   io.Folder.make_folders,
-  io.remove_folder_if_empty,
   exec.start,
   Store.publish,
   Store.roll_back,
   Store.clean_up,
 ]
-
-claim never uses io.remove_folder_if_empty except [Store.create]
 
 // A store is only changed by the run whose turn it is.
 claim before Store.publish(opened, _, _) { has_turn(opened) }
@@ -74,7 +71,7 @@ claim before Store.roll_back(opened) { has_turn(opened) }
 claim before Store.clean_up(opened) { has_turn(opened) }
 
 spec fn has_turn(opened: Store) -> Bool {
-  any Store.create(_) returned created { identical(created, opened) }
+  any Store.create(_, _) returned created { identical(created, opened) }
     or any Store.open_to_edit(_) returned found { identical(found, opened) }
 }
 
@@ -130,7 +127,8 @@ fn run(command: Command) -> u8 {
   match command {
     :check(folder) => check(folder.path())
     :changes(top, folder, options) => show_changes(top.path(), folder.path(), options)
-    :publish(top, folder, options) => return publish(top.path(), folder.path(), options.approval())
+    :publish(top, folder, options) =>
+      return publish(top.setting(), folder.path(), options.approval())
     :read(top, words) => return read(top.path(), words.texts())
     :rollback(top) => return roll_back(top.path())
     :cleanup(top, options) => return clean_up(top.path(), options)
@@ -173,16 +171,16 @@ fn Publish.approval(self) -> Approval {
   :listed(if @approved is some(file) { io.read(file.path()) } else { [] }, @from)
 }
 
-fn publish(top: Path, folder: Path, approval: Approval) -> u8 {
+fn publish(top: system.Setting, folder: Path, approval: Approval) -> u8 {
   // A mistyped folder mustn't leave a new store behind.
-  _ = store.open_drop(folder)
+  drop = store.open_drop(folder)
   if io.is_within("{top}/generations", folder) {
     fail Refused { reason: "the store can't be inside the folder that's published" }
   }
 
   // The folder may be an old generation, which a cleanup can take apart until it's this run's turn.
   (generation, checked) = {
-    opened = Store.create(top)
+    opened = Store.create(top, drop)
     opened.publish(store.open_drop(folder), approval)
   }
 

@@ -61,24 +61,54 @@ spec fn Store.has_sole_use(self) -> Bool {
   }
 }
 
-// Opens a store, or makes a new one, and waits for any other writer to finish.
-pub fn Store.create(path: Path) -> Store {
+// Opens a store to publish `drop` in, or makes a new one, and waits for any other writer to finish.
+pub fn Store.create(path: system.Setting, drop: io.Folder) -> Store {
   claim if succeeds { result.has_sole_use() }
-  claim before io.remove_folder_if_empty(removed, _) {
-    identical(removed, path) and any io.exists(asked) returned false { identical(asked, path) }
-  }
 
-  // A path has no real one until it exists, and this program may not look above the store.
-  is_new = not io.exists(path)
-  top = io.Folder.open_or_create(path)
-  if shelved_names(io.real_path(path)).any(name => is_generation(name) or is_working(name)) {
-    if is_new { _ = io.remove_folder_if_empty(path) }
+  (existing, missing) = split_at_missing(path)
+  real_path = io.real_path("{existing}") + missing
+  if shelved_names(real_path).any(name => is_generation(name) or is_working(name)) {
     fail Refused { reason: "the store can't be inside a published timetable" }
   }
 
+  // A drop that's turned away, as when the two were swapped, mustn't leave a store in a timetable.
+  if not io.exists("{path}/generations") and is_in_timetable(existing) {
+    _ = folders.check_drop(drop)
+  }
+
+  top = io.Folder.open_or_create("{path}")
   turn = top.lock()
+  _ = live_in(top)  // A folder with a `current` of its own is refused before it gains a shelf.
   top.make_folders(shelf)
   Store { top, turn }
+}
+
+// Returns the deepest folder along a path that's already there, and the rest, such as "/x/y".
+fn split_at_missing(path: system.Setting) -> (system.Setting, Text) {
+  var existing: system.Setting = if path.starts_with("/") { "/" } else { "." }
+  var missing = ""
+  for name in path.split_settings("/") {
+    if name == "" or name == "." { continue }
+    below = existing.join_path(name)
+    if missing == "" and io.stat("{below}")?.kind == :folder {
+      existing = below
+    } else {
+      missing.add("/{name}")
+    }
+  }
+
+  (existing, missing)
+}
+
+// Whether this folder, or one above it, has a fleet.
+fn is_in_timetable(folder: system.Setting) -> Bool {
+  var above = folder
+  for _ in io.real_path("{folder}").split('/') {
+    if io.exists("{above.join_path("fleet.csv")}") { return true }
+    above = above.join_path("..")
+  }
+
+  false
 }
 
 // Opens a store that exists, and waits for any other writer to finish.
