@@ -257,8 +257,13 @@ pub fn Store.publish(self, drop: io.Folder, approval: Approval) -> (Generation, 
       and Store.discard(self, incoming) returned _
       and folders.copy_all never called
       and folders.check never called
-      and folders.checksums never called
       and io.Folder.sync_tree never called
+  }
+
+  // Until then, checksums are only taken of what killed runs have left.
+  claim before folders.checksums(folder) {
+    folders.copy_all returned _
+      or any other: Generation { was_opened_at(folder, @top, aside_of(other)) }
   }
 
   // Only that copy is renamed, and only once it has passed and is on the disk.
@@ -751,7 +756,9 @@ fn Store.clear_stray_records(self, history: History) {
 
 // Removes the link and the folders that killed runs have left.
 fn Store.clear_leftovers(self) -> List<(Text, Outcome)> {
-  claim before io.Folder.remove(top, path, _) { identical(top, @top) and path == new_link }
+  claim before io.Folder.remove(top, path, _) {
+    identical(top, @top) and (path == new_link or path == new_record)
+  }
 
   // A record is only replaced by the one that its generation was already judged by.
   claim before Store.save_record(_, generation, record) {
