@@ -1,7 +1,7 @@
 # Notes
 
 ## Open questions
-- **Should a folder repair a damaged live timetable that an earlier `ferry` published with clutter?** It's assumed not. A repair needs exactly the recorded files, and clutter is no longer published, so replacing that one takes `--approve-all`.
+- **Does rule 14 cover a spare whose folder is away during a cleanup?** It's assumed not, since cleanup is also how a deleted generation's name is freed for the scheduler (rule 8). So that spare loses its record. Once it's put back, a plain number counts as the scheduler's, and a rollback to it is refused, unless the store is an older one.
 
 ## Rules that must always hold
 1. A reader sees one whole timetable for as long as it runs, whatever is published, rolled back or cleaned up meanwhile.
@@ -40,7 +40,7 @@
 - A sailing that arrives at exactly 00:00 on the date of `--from` counts. With `--approve-all`, a good date has no effect.
 - Names are compared as they're written, but lines are ordered and approved as they're printed, with U+FFFD for each control character. A line approves every difference that prints as it does.
 - An approving line has to match byte for byte, in UTF-8, with no space added. The file's other lines may be in any encoding. It's read before the store is touched, even if nothing needs approval.
-- Clutter is only ignored in the folder that's given, even if that's a generation. The live timetable and a rollback's target are taken whole, since readers see all of them. So clutter that's added to one is damage, and sailings that an earlier `ferry` published in clutter need approval to be cancelled.
+- Clutter is only ignored in the folder that's given, even if that's a generation. The live timetable and a rollback's target are taken whole, since readers see all of them. So clutter that's added to one is damage, and sailings that an earlier `ferry` published in clutter need approval to be cancelled. No folder can repair such a timetable, so replacing it once it's damaged takes `--approve-all`.
 - A folder that has nothing in it but clutter is published empty.
 - `changes` exits with 1 for a damaged live timetable, even if the folder would repair it.
 - An unsound folder is reported before anything about the live timetable.
@@ -53,6 +53,7 @@
 - Those who can read a store are trusted not to block it, as `flock STORE` does to publishing, and `flock STORE/current` to new readers.
 - Cleanup exits with 0 when it has to keep a generation. It removes what killed runs have left, and nothing that it doesn't recognize. With no `current` link, it removes nothing.
 - Cleanup recognizes things by name. Those are a link called `.current.new`, and in generations/, `.incoming`, `.record.new`, a generation, and a generation's name after `.old-` or `.record-`. Such a name is a number of six digits or more, which may be followed by `-after-` and a lower one. Cleanup prints no line for a record.
+- The name `.current.new` is `ferry`'s, so a publish or a rollback replaces a file of that name.
 - Cleanup names the wrapper, its command and any process that has inherited the lock. Of another user's reader, anyone but root sees only the wrapper.
 - A reader's command has the lock as descriptor 10, so a process that it leaves running keeps the generation too, unless that descriptor is closed or unlocked. The wrapper has a lock of its own until the command ends, so a command that waits to make descriptor 10 exclusive waits forever. It doesn't inherit descriptors 3 to 10, or variables whose names begin with `STET_`.
 - The wrapper passes on TERM, HUP, USR1 and USR2. It passes on INT and QUIT unless its input or its errors are a terminal, which sends those to the command itself. So at a terminal `kill -INT` on the wrapper does nothing, and with input and errors redirected, Ctrl-C reaches the command twice. A signal that's sent to the whole process group may arrive twice. If the wrapper is killed, so is its command.

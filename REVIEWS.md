@@ -1,4 +1,5 @@
 # Reviews
+Bugs 1 to 5 below have since been fixed, and so has the exit code after lost output. README.md and NOTES.md say what holds today.
 
 ## 2027-01-06, of da4a773
 ### Bugs

@@ -813,6 +813,15 @@ test "cleanup removes a link that was never swapped in, and no file of that name
   })
 }
 
+test "a swap replaces a file that has the new link's name" with scenarios {
+  with_drops(() => {
+    publish_each(["a", "b"])
+    write_file("store/.current.new", "mine")
+    expect run_command(each("publish store a --approved ok", "rollback store")).exit_code == 0
+    expect is_live("a") and names_in("store") == ["current", "generations"]
+  })
+}
+
 test "cleanup removes nothing if the link has gone" with scenarios {
   with_drops(() => {
     publish_each(["a", "b"])

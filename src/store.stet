@@ -510,7 +510,7 @@ fn record_in(top: io.Folder, generation: Generation) -> Record? {
 // Returns the record to judge a generation by. One that lists exactly the files of .old-NAME is
 // from a publish that was killed, so NAME itself was made by an earlier ferry, which kept none.
 fn own_record(top: io.Folder, generation: Generation) -> Record? {
-  // Nothing else sets a saved record aside.
+  // No other saved record is ignored.
   claim if succeeds {
     any record_in(parent, named) returned saved {
       identical(parent, top)
