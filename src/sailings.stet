@@ -143,26 +143,25 @@ pub data Listing { sailings: List<Sailing> = [], problems: List<Text> = [] }
 pub fn parse(file: Str, text: Str) -> Listing {
   spec written = sheets.read<Row>(text)
   claim result.problems.is_empty()
-    == (written.damage is none and every record in written.records { record.row.is_well_formed() })
+    == (written.damage is none and every numbered in written.rows { numbered.row.is_well_formed() })
 
   // Unless there's a problem, each row has become one sailing.
   claim if result.problems.is_empty() {
-    result.sailings.size == written.records.size
-      and every at, record in written.records { record.row.describes(result.sailings[at]) }
+    result.sailings.size == written.rows.size
+      and every at, numbered in written.rows { numbered.row.describes(result.sailings[at]) }
   }
 
   sheet = sheets.read<Row>(text)
   var listing = Listing {}
-  for at, record in sheet.records {
-    invariant listing.problems.is_empty()
-      == every i in 0..at { sheet.records[i].row.is_well_formed() }
+  for at, numbered in sheet.rows {
+    invariant listing.problems.is_empty() == every i in 0..at { sheet.rows[i].row.is_well_formed() }
     invariant if listing.problems.is_empty() {
       listing.sailings.size == at
-        and every i in 0..at { sheet.records[i].row.describes(listing.sailings[i]) }
+        and every i in 0..at { sheet.rows[i].row.describes(listing.sailings[i]) }
     }
 
-    place = Place { file, line: record.line }
-    listing.sailings.push(record.row.to_sailing(place)) catch e {
+    place = Place { file, line: numbered.line }
+    listing.sailings.push(numbered.row.to_sailing(place)) catch e {
       listing.problems.push("{place.text()}: {e.reason}")
     }
   }

@@ -1,10 +1,10 @@
 // The rows of a CSV file whose first line names the columns.
 import csv
 
-pub data Record<T> { row: T, line: Int }
+pub data NumberedRow<T> { row: T, line: Int }
 
-// If a file is damaged, `damage` says how, and `records` has the rows before that point.
-pub data Sheet<T> { records: List<Record<T>>, damage: Text? }
+// If a file is damaged, `damage` says how, and `rows` has those before that point.
+pub data Sheet<T> { rows: List<NumberedRow<T>>, damage: Text? }
 
 // The cells of each row, by the csv library's definition of the format. The header comes first.
 spec fn table_in(text: Str) -> List<List<List<u8>>> {
@@ -26,11 +26,11 @@ spec fn has_cells(row: [Text], cells: [List<u8>]) -> Bool {
   row.size == cells.size and every at in 0..row.size { row[at] == cells[at] }
 }
 
-// Each record was decoded from the cells of its own row.
-spec fn are_rows_of<T: csv.Csv + Owned>(records: [Record<T>], text: Str) -> Bool {
-  records.size <= rows_in(text).size and every at, record in records {
+// Each row was decoded from its own cells.
+spec fn are_rows_of<T: csv.Csv + Owned>(rows: [NumberedRow<T>], text: Str) -> Bool {
+  rows.size <= rows_in(text).size and every at, numbered in rows {
     any csv.Reader.decode<T>(reader, _) returned row {
-      identical(row, record.row) and has_cells(reader.row, rows_in(text)[at])
+      identical(row, numbered.row) and has_cells(reader.row, rows_in(text)[at])
     }
   }
 }
@@ -38,12 +38,12 @@ spec fn are_rows_of<T: csv.Csv + Owned>(records: [Record<T>], text: Str) -> Bool
 pub fn read<T: csv.Csv + Owned>(text: Str) -> Sheet<T> {
   // Only empty rows are skipped, and no row is read twice.
   claim if result.damage is none {
-    are_rows_of(result.records, text) and result.records.size == rows_in(text).size
+    are_rows_of(result.rows, text) and result.rows.size == rows_in(text).size
   }
 
-  var records = List<Record<T>>()
-  read_into(text, edit records) catch e { return Sheet { records, damage: "{e}" } }
-  Sheet { records, damage: none }
+  var rows = List<NumberedRow<T>>()
+  read_into(text, edit rows) catch e { return Sheet { rows, damage: "{e}" } }
+  Sheet { rows, damage: none }
 }
 
 data MissingColumns { names: List<Text> }
@@ -54,11 +54,9 @@ MissingColumns is Shown {
   }
 }
 
-fn read_into<T: csv.Csv + Owned>(text: Str, edit records: List<Record<T>>) {
-  require records.is_empty()
-  claim if succeeds {
-    are_rows_of(records, text) and records.size == rows_in(text).size
-  }
+fn read_into<T: csv.Csv + Owned>(text: Str, edit rows: List<NumberedRow<T>>) {
+  require rows.is_empty()
+  claim if succeeds { are_rows_of(rows, text) and rows.size == rows_in(text).size }
 
   var reader = csv.named_reader(text, ',')
   proof csv.table_splits_at_first_record(reader.names, csv.without_bom(text, true), ',')
@@ -69,13 +67,13 @@ fn read_into<T: csv.Csv + Owned>(text: Str, edit records: List<Record<T>>) {
   if not missing.is_empty() { fail MissingColumns { names: missing } }
 
   while reader.next() {
-    invariant are_rows_of(records, text)
+    invariant are_rows_of(rows, text)
     invariant csv.table_of(reader.remaining(), ',').filter(cells => has_content(cells))
-      == rows_in(text)[records.size..]
+      == rows_in(text)[rows.size..]
 
     if is_empty_row(reader.row) { continue }
     row = reader.decode<T>(csv.RecordOptions { trim_cells: true })
-    records.push(Record { row, line: reader.line })
+    rows.push(NumberedRow { row, line: reader.line })
   }
 }
 

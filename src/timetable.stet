@@ -2,7 +2,7 @@
 import csv
 import ./boats { Fault }
 import ./sailings { Listing, Place, Row, Sailing }
-import ./sheets { Record, Sheet }
+import ./sheets { NumberedRow, Sheet }
 
 pub const fleet_file = "fleet.csv"
 
@@ -44,10 +44,10 @@ pub fn check(fleet_text: Str, sources: [Source]) -> Timetable {
       and every file in files { file.problems.is_empty() }
       and written.size > 0
       and every sailing in written {
-        any record in fleet_sheet.records { record.row.boat == sailing.boat }
+        any numbered in fleet_sheet.rows { numbered.row.boat == sailing.boat }
       }
-      and every record in fleet_sheet.records {
-        boats.can_sail(record.row.starts_at, sailings_of(record.row.boat, written))
+      and every numbered in fleet_sheet.rows {
+        boats.can_sail(numbered.row.starts_at, sailings_of(numbered.row.boat, written))
       })
 
   // No row escapes. Each is among the sailings of the boat that it names, as it was written.
@@ -55,7 +55,7 @@ pub fn check(fleet_text: Str, sources: [Source]) -> Timetable {
     every source in sources {
       if sheets.read<Row>(source.text) returns sheet {
         sheet.damage is none
-          and every record in sheet.records { is_judged(record.row, result.fleet) }
+          and every numbered in sheet.rows { is_judged(numbered.row, result.fleet) }
       }
     }
   }
@@ -67,7 +67,7 @@ pub fn check(fleet_text: Str, sources: [Source]) -> Timetable {
   // With rows missing, sound sailings would be blamed for the gaps.
   reject_if_any(problems)
 
-  proof each_boat_has_its_own(fleet, idle_fleet, fleet_sheet.records, written)
+  proof each_boat_has_its_own(fleet, idle_fleet, fleet_sheet.rows, written)
   proof each_row_is_judged(sources, files, fleet.values())
 
   // This is what a drop looks like before it has arrived, and it would blank every sign.
@@ -174,26 +174,26 @@ data FleetRow { boat: Text, starts_at: Text }
 FleetRow is csv.Csv
 
 // Each boat is listed once, with a name and a port.
-spec fn are_sound_boats(records: [Record<FleetRow>]) -> Bool {
-  every j, record in records {
-    not record.row.boat.is_blank()
-      and not record.row.starts_at.is_blank()
-      and every i in 0..j { records[i].row.boat != record.row.boat }
+spec fn are_sound_boats(rows: [NumberedRow<FleetRow>]) -> Bool {
+  every j, numbered in rows {
+    not numbered.row.boat.is_blank()
+      and not numbered.row.starts_at.is_blank()
+      and every i in 0..j { rows[i].row.boat != numbered.row.boat }
   }
 }
 
 spec fn is_sound_fleet(sheet: Sheet<FleetRow>) -> Bool {
-  sheet.damage is none and are_sound_boats(sheet.records)
+  sheet.damage is none and are_sound_boats(sheet.rows)
 }
 
 // The fleet has these boats and no others, at their own ports and with no sailings yet.
-spec fn is_fleet_of(fleet: Map<Text, Boat>, records: [Record<FleetRow>]) -> Bool {
+spec fn is_fleet_of(fleet: Map<Text, Boat>, rows: [NumberedRow<FleetRow>]) -> Bool {
   every name, _ in fleet {
-    any record in records { record.row.boat == name }
+    any numbered in rows { numbered.row.boat == name }
   }
-    and every record in records {
-      fleet.get(record.row.boat) is some(boat)
-        and (boat.name, boat.start) == (record.row.boat, record.row.starts_at)
+    and every numbered in rows {
+      fleet.get(numbered.row.boat) is some(boat)
+        and (boat.name, boat.start) == (numbered.row.boat, numbered.row.starts_at)
         and boat.sailings.is_empty()
     }
 }
@@ -201,15 +201,15 @@ spec fn is_fleet_of(fleet: Map<Text, Boat>, records: [Record<FleetRow>]) -> Bool
 fn parse_fleet(text: Str) -> Map<Text, Boat> {
   spec written = sheets.read<FleetRow>(text)
   claim succeeds == is_sound_fleet(written)
-  claim if succeeds { is_fleet_of(result, written.records) }
+  claim if succeeds { is_fleet_of(result, written.rows) }
 
   sheet = sheets.read<FleetRow>(text)
   var fleet = Map<Text, Boat>(), problems = List<Text>()
-  for at, record in sheet.records {
-    invariant problems.is_empty() == are_sound_boats(sheet.records[..at])
-    invariant if problems.is_empty() { is_fleet_of(fleet, sheet.records[..at]) }
+  for at, numbered in sheet.rows {
+    invariant problems.is_empty() == are_sound_boats(sheet.rows[..at])
+    invariant if problems.is_empty() { is_fleet_of(fleet, sheet.rows[..at]) }
 
-    (row, place) = (record.row, Place { file: fleet_file, line: record.line })
+    (row, place) = (numbered.row, Place { file: fleet_file, line: numbered.line })
     if row.boat.is_blank() or row.starts_at.is_blank() {
       problems.push("{place.text()}: a boat needs a name and a port to start at")
     } else if fleet.has(row.boat) {
@@ -228,10 +228,10 @@ fn parse_fleet(text: Str) -> Map<Text, Boat> {
 proof fn each_boat_has_its_own(
   fleet: Map<Text, Boat>,
   idle_fleet: Map<Text, Boat>,
-  records: [Record<FleetRow>],
+  rows: [NumberedRow<FleetRow>],
   written: [Sailing],
 ) {
-  require is_fleet_of(idle_fleet, records), has_gained(fleet, idle_fleet, written)
+  require is_fleet_of(idle_fleet, rows), has_gained(fleet, idle_fleet, written)
   require every sailing in written { idle_fleet.has(sailing.boat) }
   claim every name, boat in fleet {
     boat.name == name and boat.sailings == sailings_of(name, written)
@@ -245,9 +245,10 @@ proof fn each_boat_has_its_own(
     fleet.get(written[0].boat) is some(boat) and boat.sailings.size > 0
   }
 
-  claim every record in records {
+  claim every numbered in rows {
     any boat in fleet.values() {
-      boat.start == record.row.starts_at and boat.sailings == sailings_of(record.row.boat, written)
+      boat.start == numbered.row.starts_at
+        and boat.sailings == sailings_of(numbered.row.boat, written)
     }
   }
 
@@ -266,7 +267,7 @@ proof fn each_row_is_judged(sources: [Source], files: [Listing], fleet: [Boat]) 
   require every sailing in files.flat_map(file => file.sailings) { is_in_fleet(sailing, fleet) }
   claim every at, source in sources {
     if sheets.read<Row>(source.text) returns sheet {
-      sheet.damage is none and every record in sheet.records { is_judged(record.row, fleet) }
+      sheet.damage is none and every numbered in sheet.rows { is_judged(numbered.row, fleet) }
     }
   } by {
     prove every sailing in files[at].sailings { files.flat_map(file => file.sailings).has(sailing) }
