@@ -10,12 +10,12 @@ const sailings_folder = "sailings"
 
 // Judges a generation, or a copy that's to become one. Every file below sailings/ is read as
 // sailings, even clutter, so that a reader can't find one there that wasn't checked.
-pub fn check(folder: io.Folder) -> Timetable {
+pub fn check_with_clutter(folder: io.Folder) -> Timetable {
   // What's judged is this folder's fleet.csv, and every file that it has below sailings/.
   claim before timetable.check(fleet_text, sources) {
     was_read(folder, "fleet.csv", fleet_text)
       and every source in sources { was_read(folder, source.name, source.text) }
-      and any contents(listed) returned entries {
+      and any contents_with_clutter(listed) returned entries {
         identical(listed, folder) and has_all_sailings(sources, entries)
       }
   }
@@ -24,16 +24,16 @@ pub fn check(folder: io.Folder) -> Timetable {
     any timetable.check(_, _) returned checked { identical(checked, result) }
   }
 
-  judge(folder, contents(folder))
+  judge(folder, contents_with_clutter(folder))
 }
 
 // Judges the scheduler's folder, as though its clutter weren't there.
-pub fn check_drop(folder: io.Folder) -> Timetable {
-  // What's judged is as for `check`, from a listing that has no clutter, and none is ever read.
+pub fn check_without_clutter(folder: io.Folder) -> Timetable {
+  // What's judged is as above, from a listing that has no clutter, and none is ever read.
   claim before timetable.check(fleet_text, sources) {
     was_read(folder, "fleet.csv", fleet_text)
       and every source in sources { was_read(folder, source.name, source.text) }
-      and any drop_contents(listed) returned entries {
+      and any contents_without_clutter(listed) returned entries {
         identical(listed, folder) and has_all_sailings(sources, entries)
       }
   }
@@ -43,7 +43,7 @@ pub fn check_drop(folder: io.Folder) -> Timetable {
     any timetable.check(_, _) returned checked { identical(checked, result) }
   }
 
-  judge(folder, drop_contents(folder))
+  judge(folder, contents_without_clutter(folder))
 }
 
 fn judge(folder: io.Folder, entries: [io.Entry]) -> Timetable {
@@ -88,7 +88,7 @@ fn read_text(folder: io.Folder, name: Str) -> Text {
 pub fn copy_all(from: io.Folder, to: io.Folder) {
   // Every file is saved and then compared, and nothing is written anywhere but in `to`.
   claim if succeeds {
-    any drop_contents(listed) returned entries {
+    any contents_without_clutter(listed) returned entries {
       identical(listed, from) and every entry in entries {
         entry.stat.kind is :folder
           or (io.Folder.save_with(to, entry.name) returned _
@@ -110,7 +110,7 @@ pub fn copy_all(from: io.Folder, to: io.Folder) {
 
   claim never uses files except [files.read, io.Folder.make_folders, io.Folder.save_with]
 
-  before = drop_contents(from)
+  before = contents_without_clutter(from)
   copy_entries(before, from, to) catch io.Error(e) {
     // A file that has gone, or been cut short, is no fault of the disk's.
     if is_as_listed(from, before) { fail e }
@@ -121,7 +121,7 @@ pub fn copy_all(from: io.Folder, to: io.Folder) {
 }
 
 fn is_as_listed(folder: io.Folder, before: [io.Entry]) -> Bool {
-  drop_contents(folder).map(entry => stamp(entry)) == before.map(entry => stamp(entry))
+  contents_without_clutter(folder).map(entry => stamp(entry)) == before.map(entry => stamp(entry))
 }
 
 // A folder's own time and size change whenever clutter comes or goes in it.
@@ -174,7 +174,7 @@ fn changed(folder: io.Folder) -> Rejected {
   Rejected { problems: ["{folder.name} changed while it was being copied"] }
 }
 
-// Takes in all that's below a folder, apart from the folders themselves.
+// Takes in all that's below a folder, even clutter, apart from the folders themselves.
 pub fn checksums(folder: io.Folder) -> Checksums {
   claim if succeeds {
     any io.Folder.walk(listed, below) returned entries {
@@ -206,8 +206,8 @@ fn checksum(file: io.File) -> Text {
   codec.hex(hash.digest())
 }
 
-// Lists all that's below a folder.
-fn contents(folder: io.Folder) -> List<io.Entry> {
+// Lists all that's below a folder, even clutter.
+fn contents_with_clutter(folder: io.Folder) -> List<io.Entry> {
   claim if succeeds {
     io.Folder.walk(folder, "") returned result
       and every entry in result { entry.stat.kind is :file | :folder }
@@ -217,7 +217,7 @@ fn contents(folder: io.Folder) -> List<io.Entry> {
 }
 
 // Lists all that's below the scheduler's folder, apart from its clutter.
-fn drop_contents(folder: io.Folder) -> List<io.Entry> {
+fn contents_without_clutter(folder: io.Folder) -> List<io.Entry> {
   claim if succeeds {
     clutter.list_without(folder) returned result
       and every entry in result { entry.stat.kind is :file | :folder }

@@ -139,7 +139,7 @@ fn run(command: Command) -> u8 {
 }
 
 fn check(folder: Path) {
-  checked = folders.check_drop(io.Folder.open_to_read(folder))
+  checked = folders.check_without_clutter(io.Folder.open_to_read(folder))
   say("the timetable is sound: {checked.summary()}")
 }
 
@@ -148,14 +148,14 @@ fn show_changes(top: Path, folder: Path, options: Changes) {
   claim before changes.between(was, now, first_day) {
     first_day == options.from
       and any store.live_timetable(_) returned found { identical(found, was) }
-      and any folders.check_drop(opened) returned found {
+      and any folders.check_without_clutter(opened) returned found {
         identical(found, now) and any io.Folder.open_to_read(path) returned drop {
           identical(path, folder) and identical(drop, opened)
         }
       }
   }
 
-  next = folders.check_drop(io.Folder.open_to_read(folder))
+  next = folders.check_without_clutter(io.Folder.open_to_read(folder))
   live = store.live_timetable(top)
   print_list(reports.lines(changes.between(live, next, options.from)))
 }

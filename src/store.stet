@@ -73,7 +73,7 @@ pub fn Store.create(path: system.Setting, drop: io.Folder) -> Store {
 
   // A drop that's turned away, as when the two were swapped, mustn't leave a store in a timetable.
   if not io.exists("{path}/generations") and is_in_timetable(existing) {
-    _ = folders.check_drop(drop)
+    _ = folders.check_without_clutter(drop)
   }
 
   top = io.Folder.open_or_create("{path}")
@@ -256,7 +256,7 @@ pub fn Store.publish(self, drop: io.Folder, approval: Approval) -> (Generation, 
     was_opened_at(to, @top, incoming)
       and Store.discard(self, incoming) returned _
       and folders.copy_all never called
-      and folders.check never called
+      and folders.check_with_clutter never called
       and io.Folder.sync_tree never called
   }
 
@@ -275,7 +275,7 @@ pub fn Store.publish(self, drop: io.Folder, approval: Approval) -> (Generation, 
       and into is none
       and any folders.copy_all(original, staged) returned _ {
         identical(original, drop)
-          and folders.check(staged) returned _
+          and folders.check_with_clutter(staged) returned _
           and io.Folder.sync_tree(staged, "") returned _
       }
       and after folders.copy_all returned _ { Store.discard never called }
@@ -334,7 +334,7 @@ pub fn Store.publish(self, drop: io.Folder, approval: Approval) -> (Generation, 
             and replaced == live
             and given == approval
             and any folders.copy_all(_, staged) returned _ {
-              any folders.check(folder) returned checked {
+              any folders.check_with_clutter(folder) returned checked {
                 identical(folder, staged) and identical(checked, next)
               } and folders.checksums(staged) returned files
             }
@@ -411,7 +411,7 @@ fn Store.stage(
   @top.make_folders(incoming, durable: false)
   staged = @top.subfolder(incoming)
   folders.copy_all(drop, staged)
-  checked = folders.check(staged)
+  checked = folders.check_with_clutter(staged)
   files = folders.checksums(staged)
   if history.live is some(live) { @require_approval(live, checked, files, approval) }
   staged.sync_tree()
@@ -562,7 +562,7 @@ fn recorded_files(top: io.Folder, live: Generation) -> Checksums? {
 fn read_intact(top: io.Folder, live: Generation) -> Timetable {
   // It's that generation's own folder that has passed, with just the files that are on record.
   claim if succeeds {
-    any folders.check(opened) returned passed {
+    any folders.check_with_clutter(opened) returned passed {
       was_opened_at(opened, top, folder_of(live))
         and identical(passed, result)
         and any recorded_files(parent, generation) returned recorded {
@@ -581,7 +581,7 @@ fn read_intact(top: io.Folder, live: Generation) -> Timetable {
   folder = unless_gone(top, live, () => top.subfolder(folder_of(live)))
 
   // The checksums come last, or a file that's lost just after they're taken would go unnoticed.
-  checked = folders.check(folder) catch Rejected(e) {
+  checked = folders.check_with_clutter(folder) catch Rejected(e) {
     confirm_files(folder, live, published)
     fail Damaged { live, problems: e.problems }
   }
@@ -607,7 +607,9 @@ pub fn Store.roll_back(self) -> Generation {
   // What goes live is the live generation's predecessor, and it's that folder that has passed.
   claim before Store.make_live(_, target) {
     any Store.history(_) returned history { history.live?.previous == target.number }
-      and any folders.check(folder) returned _ { was_opened_at(folder, @top, folder_of(target)) }
+      and any folders.check_with_clutter(folder) returned _ {
+        was_opened_at(folder, @top, folder_of(target))
+      }
   }
 
   // Unless it's from before there were records, it has just the files that its record lists.
@@ -642,7 +644,7 @@ pub fn Store.roll_back(self) -> Generation {
     }
   }
 
-  _ = folders.check(folder)
+  _ = folders.check_with_clutter(folder)
   @make_live(earlier)
   earlier
 }
