@@ -123,27 +123,26 @@ fn main() -> u8 {
   }
 }
 
+// Each command finishes its own output, and returns its exit code.
 fn run(command: Command) -> u8 {
   match command {
     :check(folder) => check(folder.path())
     :changes(top, folder, options) => show_changes(top.path(), folder.path(), options)
-    :publish(top, folder, options) =>
-      return publish(top.setting(), folder.path(), options.approval())
-    :read(top, words) => return read(top.path(), words.texts())
-    :rollback(top) => return roll_back(top.path())
-    :cleanup(top, options) => return clean_up(top.path(), options)
+    :publish(top, folder, options) => publish(top.setting(), folder.path(), options.approval())
+    :read(top, words) => read(top.path(), words.texts())
+    :rollback(top) => roll_back(top.path())
+    :cleanup(top, options) => clean_up(top.path(), options)
     :status(top) => status(top.path())
   }
+}
 
+fn check(folder: Path) -> u8 {
+  checked = folders.check_without_clutter(io.Folder.open_to_read(folder))
+  say("the timetable is sound: {checked.summary()}")
   finish_output()
 }
 
-fn check(folder: Path) {
-  checked = folders.check_without_clutter(io.Folder.open_to_read(folder))
-  say("the timetable is sound: {checked.summary()}")
-}
-
-fn show_changes(top: Path, folder: Path, options: Changes) {
+fn show_changes(top: Path, folder: Path, options: Changes) -> u8 {
   claim never uses files except [files.read, io.Folder.lock]
   claim before changes.between(was, now, first_day) {
     first_day == options.from
@@ -158,6 +157,7 @@ fn show_changes(top: Path, folder: Path, options: Changes) {
   next = folders.check_without_clutter(io.Folder.open_to_read(folder))
   live = store.live_timetable(top)
   print_list(reports.lines(changes.between(live, next, options.from)))
+  finish_output()
 }
 
 fn print_list(lines: [Text]) {
@@ -262,7 +262,7 @@ fn sweep(top: Path, edit already_named: Set<Text>) -> List<store.Outcome> {
   outcomes.map(((_, outcome)) => outcome)
 }
 
-fn status(top: Path) {
+fn status(top: Path) -> u8 {
   (history, readers) = {
     opened = Store.open_to_read(top)
     (opened.history(), opened.readers())
@@ -274,6 +274,8 @@ fn status(top: Path) {
       if readers.get(generation.name()) is some(found) { "{line}, {held_by(found)}" } else { line }
     )
   }
+
+  finish_output()
 }
 
 fn held_by(processes: [Holder]) -> Text {
