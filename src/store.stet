@@ -15,6 +15,8 @@
 // Whoever changes a store holds an exclusive lock on its top folder. Readers never wait for that.
 part store/pinning
 part store/cleanup
+part store/publishing
+part store/approval
 
 import file_details
 import io
@@ -45,15 +47,6 @@ pub data Unconfirmed { generation: Generation, cause: io.Error }
 
 // The failure for a live timetable that can't be compared, with a line for each thing that's wrong.
 pub data Damaged { live: Generation, problems: List<Text> }
-
-// The failure for a publish that would cancel or change sailings, with the line for each.
-pub data Unapproved { lines: List<Text> }
-
-// Which of the live sailings a publish may cancel or change.
-pub type Approval =
-  | all
-  // Those whose lines are in the file, and those that arrive before the first day.
-  | listed(file: List<u8>, first_day: time.Date?)
 
 // A store that nobody else can change for as long as this value lives.
 pub type Store { top: io.Folder, turn: io.Lock }
@@ -250,212 +243,6 @@ pub fn open_drop(path: Path) -> io.Folder {
   }
 
   drop
-}
-
-// Makes a copy of `drop`, without its clutter, the live timetable.
-pub fn Store.publish(self, drop: io.Folder, approval: Approval) -> (Generation, Timetable) {
-  // The copy starts from nothing, and is complete before it's checked or flushed.
-  claim before folders.copy_all(_, to) {
-    was_opened_at(to, @top, incoming)
-      and Store.discard(self, incoming) returned _
-      and folders.copy_all never called
-      and folders.check_with_clutter never called
-      and io.Folder.sync_tree never called
-  }
-
-  // Until then, checksums are only taken of what killed runs have left.
-  claim before folders.checksums(folder) {
-    folders.copy_all returned _
-      or any other: Generation { was_opened_at(folder, @top, aside_of(other)) }
-  }
-
-  // Only that copy is renamed, and only once it has passed and is on the disk.
-  claim before io.Folder.rename_new(top, from, to, durable, into) {
-    identical(top, @top)
-      and (from == incoming and is_working_folder(to)
-        or io.Folder.rename_new(@top, incoming, from) returned _)
-      and durable
-      and into is none
-      and any folders.copy_all(original, staged) returned _ {
-        identical(original, drop)
-          and folders.check_with_clutter(staged) returned _
-          and io.Folder.sync_tree(staged, "") returned _
-      }
-      and after folders.copy_all returned _ { Store.discard never called }
-  }
-
-  // It only gets a generation's name once that name has a record of the copy's files.
-  claim before io.Folder.rename_new(_, from, to, _, _) {
-    from == incoming
-      or any Store.save_record(_, generation, record) returned _ {
-        to == folder_of(generation) and any folders.checksums(staged) returned found {
-          folders.copy_all(drop, staged) returned _ and record == :files(found)
-        }
-      }
-  }
-
-  // No record is replaced or removed but that of the name which is about to be used, or one that
-  // says nothing of its generation's files.
-  claim before Store.save_record(_, target, record) {
-    any Store.history(_) returned history {
-      if record is :older {
-        history.older.has(target) or own_record(@top, target) returned some(:older)
-      } else {
-        is_unused(target, history)
-      }
-    }
-  }
-
-  claim before io.Folder.remove(top, path, _) {
-    identical(top, @top)
-      and (path == new_link
-        or path == new_record
-        or any Store.history(_) returned history {
-          any target: Generation {
-            path == record_file_of(target) and is_unused(target, history)
-          }
-        })
-  }
-
-  // That name is the one that goes live, and it says which generation was live until now.
-  claim before Store.make_live(_, target) {
-    io.Folder.rename_new(to: folder_of(target)) returned _
-      and any Store.history(_) returned history {
-        target.previous == history.live?.number
-          and every other in history.all { other.number < target.number }
-      }
-  }
-
-  claim if succeeds { Store.make_live(self, result.0) returned _ }
-
-  // The copy gets no name unless it has approval to replace what's live during this run's turn.
-  claim before io.Folder.rename_new(_, _, _, _, _) {
-    any Store.history(_) returned history {
-      if history.live is some(live) {
-        any Store.require_approval(opened, replaced, next, files, given) returned _ {
-          identical(opened, self)
-            and replaced == live
-            and given == approval
-            and any folders.copy_all(_, staged) returned _ {
-              any folders.check_with_clutter(folder) returned checked {
-                identical(folder, staged) and identical(checked, next)
-              } and folders.checksums(staged) returned files
-            }
-        }
-      }
-    }
-  }
-
-  // Nothing else writes.
-  claim never uses files except [
-    files.read,
-    Store.discard,
-    io.Folder.remove,
-    io.Folder.make_folders,
-    folders.copy_all,
-    io.Folder.sync_tree,
-    Store.save_record,
-    io.Folder.rename_new,
-    Store.make_live,
-  ]
-
-  history = @history()
-  generation = history.next() catch generations.NoNumberLeft(e) {
-    fail Refused { reason: "there is no number after that of {shelf}/{e.highest}" }
-  }
-
-  for other in all_named_after(retired_prefix, @top.list_names(shelf)) {
-    if history.all.has(other) { @discard_overtaken_attempt(other) }
-  }
-
-  @discard_attempt(generation)
-  checked = @stage(drop, approval, generation, history) catch e {
-    // The first failure is the one to report. If this fails too, the next publish tries again.
-    @discard_attempt(generation) catch _ {}
-    fail e
-  }
-
-  @top.rename_new(aside_of(generation), folder_of(generation))
-  @make_live(generation)
-  (generation, checked)
-}
-
-spec fn is_unused(generation: Generation, history: History) -> Bool {
-  not history.all.has(generation) and not history.foreign.has(generation)
-}
-
-// Removes all that's left of an attempt to publish this generation.
-fn Store.discard_attempt(self, generation: Generation) {
-  @discard(incoming)
-  @top.remove(record_file_of(generation))
-  @discard(aside_of(generation))
-}
-
-// Removes a killed publish's copy and checksums, if an earlier ferry has since taken their name.
-fn Store.discard_overtaken_attempt(self, generation: Generation) {
-  // The copy goes last, since nothing else shows whose checksums they were.
-  claim before Store.discard(_, _) { Store.save_record(self, generation, :older) returned _ }
-
-  if not @top.exists(record_file_of(generation)) { return }
-  record = own_record(@top, generation) catch Refused(_) { return }  // A damaged one stays so.
-  if record is not some(:older) { return }
-  @save_record(generation, :older)
-  @discard(aside_of(generation))
-}
-
-// It's the copy that's checked and compared, since the scheduler can still change the original.
-fn Store.stage(
-  self,
-  drop: io.Folder,
-  approval: Approval,
-  generation: Generation,
-  history: History,
-) -> Timetable {
-  @top.make_folders(incoming, durable: false)
-  staged = @top.subfolder(incoming)
-  folders.copy_all(drop, staged)
-  checked = folders.check_with_clutter(staged)
-  files = folders.checksums(staged)
-  if history.live is some(live) { @require_approval(live, checked, files, approval) }
-  staged.sync_tree()
-
-  // The store stops being an older one when the live generation has a record. They're in order, so
-  // by then all those that only have a number have theirs.
-  for earlier in history.older { @save_record(earlier, :older) }
-
-  @top.rename_new(incoming, aside_of(generation))
-  @save_record(generation, :files(files))
-  checked
-}
-
-fn Store.require_approval(
-  self,
-  live: Generation,
-  next: Timetable,
-  files: Checksums,
-  approval: Approval,
-) {
-  // Unless it's approved outright, or has just the live one's recorded files, no line lacks
-  // approval.
-  claim if succeeds and approval is :listed(file, day) {
-    any recorded_files(top, generation) returned some(published) {
-      identical(top, @top) and generation == live and published == files
-    }
-      or any read_intact(top, generation) returned found {
-        identical(top, @top)
-          and generation == live
-          and reports.unapproved(changes.between(found, next, day), file).is_empty()
-      }
-  }
-
-  :listed(approved, first_day) = approval else return
-
-  // Its own files change nothing if the live timetable is intact, and repair it if it isn't.
-  if recorded_files(@top, live) == files { return }
-
-  replaced = read_intact(@top, live)
-  lines = reports.unapproved(changes.between(replaced, next, first_day), approved)
-  if not lines.is_empty() { fail Unapproved { lines } }
 }
 
 // A plain `save` would choose its own name for the draft, and cleanup has to know it.
