@@ -17,6 +17,9 @@ part store/pinning
 part store/cleanup
 part store/publishing
 part store/approval
+part store/recording
+part store/judging
+part store/rollback
 
 import file_details
 import io
@@ -44,9 +47,6 @@ pub data Refused { reason: Text }
 
 // The failure of a swap that readers may have seen, and that a power cut may still undo.
 pub data Unconfirmed { generation: Generation, cause: io.Error }
-
-// The failure for a live timetable that can't be compared, with a line for each thing that's wrong.
-pub data Damaged { live: Generation, problems: List<Text> }
 
 // A store that nobody else can change for as long as this value lives.
 pub type Store { top: io.Folder, turn: io.Lock }
@@ -243,200 +243,6 @@ pub fn open_drop(path: Path) -> io.Folder {
   }
 
   drop
-}
-
-// A plain `save` would choose its own name for the draft, and cleanup has to know it.
-fn Store.save_record(self, generation: Generation, record: Record) {
-  // It's written and flushed as a draft, and takes its name in one step.
-  claim before io.Folder.remove(top, path, _) { identical(top, @top) and path == new_record }
-  claim before io.Folder.stage(top, _, bytes, at, _, durable, drafts) {
-    identical(top, @top)
-      and bytes == json.encode(record).bytes
-      and at == new_record
-      and durable
-      and drafts is none
-  }
-
-  claim before io.Folder.rename(top, from, to, durable, into) {
-    identical(top, @top)
-      and from == new_record
-      and to == record_file_of(generation)
-      and durable
-      and into is none
-      and io.Folder.stage returned _
-  }
-
-  claim succeeds == io.Folder.rename returned _
-  claim never uses files except [io.Folder.remove, io.Folder.stage, io.Folder.rename]
-
-  @top.remove(new_record, durable: false)
-  @top.stage(record_file_of(generation), json.encode(record), at: new_record, mode: 0o444)
-  @top.rename(new_record, record_file_of(generation))
-}
-
-// Returns none if it has no record, and is refused if that's damaged.
-fn record_in(top: io.Folder, generation: Generation) -> Record? {
-  claim if succeeds {
-    if result is some(found) {
-      any io.Folder.read(parent, path, _) returned saved {
-        identical(parent, top)
-          and path == record_file_of(generation)
-          and any json.decode_saved<Record>(source) returned record {
-            source == saved and identical(record, found)
-          }
-      }
-    } else {
-      io.Folder.read(top, record_file_of(generation)) failed io.Error { reason: :missing, .. }
-    }
-  }
-
-  saved = top.read(record_file_of(generation)) catch io.Error { reason: :missing, .. } {
-    return none
-  }
-
-  json.decode_saved<Record>(saved) catch _ { fail cannot_check(top, generation, "damaged") }
-}
-
-// Returns the record to judge a generation by. One that lists exactly the files of .old-NAME is
-// from a publish that was killed, so NAME itself was made by an earlier ferry, which kept none.
-fn own_record(top: io.Folder, generation: Generation) -> Record? {
-  // No other saved record is ignored.
-  claim if succeeds {
-    any record_in(parent, named) returned saved {
-      identical(parent, top)
-        and named == generation
-        and (identical(result, saved)
-          or (result is some(:older)
-            and saved is some(:files(published))
-            and any folders.checksums(folder) returned found {
-              was_opened_at(folder, top, aside_of(generation)) and found == published
-            }))
-    }
-  }
-
-  // A writer replaces such a record before it deletes the folder, so the folder is read first.
-  set_aside = files_set_aside(top, generation)
-  record = record_in(top, generation)
-  if record is some(:files(published)) and set_aside == published { return :older }
-  record
-}
-
-// Returns none if there's no such folder, or it's being deleted.
-fn files_set_aside(top: io.Folder, generation: Generation) -> Checksums? {
-  if top.stat(aside_of(generation))?.kind != :folder { return none }
-  folders.checksums(top.subfolder(aside_of(generation))) catch io.Error { reason: :missing, .. } {
-    return none
-  }
-}
-
-fn cannot_check(top: io.Folder, generation: Generation, state: Str) -> Refused {
-  file = top.name_of(record_file_of(generation))
-  Refused { reason: "{file} is {state}, so {generation.name()} can't be checked" }
-}
-
-// Returns the checksums that the live generation was published with, if they're on record.
-fn recorded_files(top: io.Folder, live: Generation) -> Checksums? {
-  claim if succeeds {
-    any own_record(parent, generation) returned found {
-      identical(parent, top)
-        and generation == live
-        and if found is some(:files(published)) { result == published } else { result is none }
-    }
-  }
-
-  record = own_record(top, live) catch Refused(e) { fail Damaged { live, problems: [e.reason] } }
-  if record is some(:files(published)) { published } else { none }
-}
-
-// Reads the live timetable, to compare another with it. The caller has to keep cleanup away.
-fn read_intact(top: io.Folder, live: Generation) -> Timetable {
-  // It's that generation's own folder that has passed, with just the files that are on record.
-  claim if succeeds {
-    any folders.check_with_clutter(opened) returned passed {
-      was_opened_at(opened, top, folder_of(live))
-        and identical(passed, result)
-        and any recorded_files(parent, generation) returned recorded {
-          identical(parent, top)
-            and generation == live
-            and if recorded is some(expected) {
-              any folders.checksums(summed) returned found {
-                identical(summed, opened) and found == expected
-              }
-            }
-        }
-    }
-  }
-
-  published = recorded_files(top, live)
-  folder = unless_gone(top, live, () => top.subfolder(folder_of(live)))
-
-  // The checksums come last, or a file that's lost just after they're taken would go unnoticed.
-  checked = folders.check_with_clutter(folder) catch Rejected(e) {
-    confirm_files(folder, live, published)
-    fail Damaged { live, problems: e.problems }
-  }
-
-  confirm_files(folder, live, published)
-  checked
-}
-
-fn confirm_files(folder: io.Folder, live: Generation, published: Checksums?) {
-  problems = records.differences(published else return, folders.checksums(folder))
-  if not problems.is_empty() { fail Damaged { live, problems } }
-}
-
-// A live generation that has lost its whole folder is damaged, like one that has lost a file.
-fn unless_gone<T, E>(top: io.Folder, live: Generation, open: fn() -> T fails E | io.Error) -> T {
-  open() catch io.Error { reason: :missing | :not_folder, .. } {
-    fail Damaged { live, problems: ["the folder {top.name_of(folder_of(live))} is missing"] }
-  }
-}
-
-// Goes back to the generation that the live one replaced, and returns it.
-pub fn Store.roll_back(self) -> Generation {
-  // What goes live is the live generation's predecessor, and it's that folder that has passed.
-  claim before Store.make_live(_, target) {
-    any Store.history(_) returned history { history.live?.previous == target.number }
-      and any folders.check_with_clutter(folder) returned _ {
-        was_opened_at(folder, @top, folder_of(target))
-      }
-  }
-
-  // Unless it's from before there were records, it has just the files that its record lists.
-  claim before Store.make_live(_, target) {
-    any Store.history(_) returned history { history.older.has(target) }
-      or any own_record(top, generation) returned some(record) {
-        identical(top, @top)
-          and generation == target
-          and if record is :files(published) {
-            any folders.checksums(folder) returned found {
-              was_opened_at(folder, @top, folder_of(target)) and found == published
-            }
-          }
-      }
-  }
-
-  claim if succeeds { Store.make_live(self, result) returned _ }
-  claim never uses files except [files.read, Store.make_live]
-
-  history = @history()
-  live = history.live else fail nothing_published(@top)
-  earlier = history.before(live)
-    else fail Refused { reason: "there is nothing to go back to from {live.name()}" }
-
-  // It passed once, but somebody may have meddled with it since.
-  folder = @top.subfolder(folder_of(earlier))
-  if not history.older.has(earlier) {
-    record = own_record(@top, earlier) else fail cannot_check(@top, earlier, "missing")
-    if record is :files(published) {
-      problems = records.differences(published, folders.checksums(folder))
-      if not problems.is_empty() { fail Rejected { problems } }
-    }
-  }
-
-  _ = folders.check_with_clutter(folder)
-  @make_live(earlier)
-  earlier
 }
 
 fn Store.make_live(self, generation: Generation) {
