@@ -1,16 +1,6 @@
-// The folder that timetables are published in:
-//
-//     current                   a link to the live generation
-//     .current.new              a link that's about to replace it
-//     generations/NAME/         one whole timetable, which never changes while it has that name
-//     generations/.incoming/    one that's being copied and checked
-//     generations/.old-NAME/    one that's being deleted, or is waiting for its record
-//     generations/.record-NAME  shows that this program made NAME, and with which files
-//     generations/.record.new   a record that's being written
-//
-// A record comes and goes while its folder is set aside as .old-NAME. So no crash parts a
-// generation from its record, or leaves one that vouches for whichever folder takes the name next.
-// An earlier ferry may take that name for a generation, which `own_record` allows for.
+// The folder that timetables are published in. This file has the steps that the commands share:
+// taking turns, seeing what's there, swapping the link and removing a working folder. Each job has
+// a part of its own, and store/layout.stet says what's in the folder.
 //
 // Whoever changes a store holds an exclusive lock on its top folder. Readers never wait for that.
 part store/pinning
@@ -20,6 +10,8 @@ part store/approval
 part store/recording
 part store/judging
 part store/rollback
+part store/locations
+part store/layout
 
 import file_details
 import io
@@ -33,14 +25,6 @@ import ./holders { Holder }
 import ./records { Checksums, Record }
 import ./reports
 import ./timetable { Rejected, Timetable }
-
-const link = "current"
-const new_link = ".current.new"
-const shelf = "generations"
-const incoming = "generations/.incoming"
-const retired_prefix = ".old-"
-const record_prefix = ".record-"
-const new_record = "generations/.record.new"
 
 // The failure for a request that can't be met with the store as it is.
 pub data Refused { reason: Text }
@@ -77,34 +61,6 @@ pub fn Store.create(path: system.Setting, drop: io.Folder) -> Store {
   _ = live_in(top)  // A folder with a `current` of its own is refused before it gains a shelf.
   top.make_folders(shelf)
   Store { top, turn }
-}
-
-// Returns the deepest folder along a path that's already there, and the rest, such as "/x/y".
-fn split_at_missing(path: system.Setting) -> (system.Setting, Text) {
-  var existing: system.Setting = if path.starts_with("/") { "/" } else { "." }
-  var missing = ""
-  for name in path.split_settings("/") {
-    if name == "" or name == "." { continue }
-    below = existing.join_path(name)
-    if missing == "" and io.stat("{below}")?.kind == :folder {
-      existing = below
-    } else {
-      missing.add("/{name}")
-    }
-  }
-
-  (existing, missing)
-}
-
-// Whether this folder, or one above it, has a fleet.
-fn is_in_timetable(folder: system.Setting) -> Bool {
-  var above = folder
-  for _ in io.real_path("{folder}").split('/') {
-    if io.exists("{above.join_path("fleet.csv")}") { return true }
-    above = above.join_path("..")
-  }
-
-  false
 }
 
 // Opens a store that exists, and waits for any other writer to finish.
@@ -152,60 +108,10 @@ fn Store.survey(self) -> Shelf {
   }
 }
 
-fn all_named_after(prefix: Str, names: [Text]) -> List<Generation> {
-  claim every generation: Generation {
-    result.has(generation) == names.has("{prefix}{generation.name()}")
-  } by {
-    generations.name_reads_back(generation)
-  }
-
-  names.filter_map(name => named_after(prefix, name))
-}
-
-fn folder_of(generation: Generation) -> Text { "{shelf}/{generation.name()}" }
-
-fn aside_of(generation: Generation) -> Text { "{shelf}/{retired_prefix}{generation.name()}" }
-
-fn record_file_of(generation: Generation) -> Text { "{shelf}/{record_prefix}{generation.name()}" }
-
-// Returns the generation that a name on the shelf is about, if the name has this prefix.
-fn named_after(prefix: Str, name: Str) -> Generation? {
-  generations.parse(try name.strip_prefix(prefix))
-}
-
 spec fn was_opened_at(folder: io.Folder, top: io.Folder, path: Str) -> Bool {
   any io.Folder.subfolder(parent, name) returned opened {
     identical(parent, top) and name == path and identical(opened, folder)
   }
-}
-
-// The only folders that are ever deleted. No reader is given one, and only this program makes them.
-spec fn is_working_folder(path: Str) -> Bool {
-  path == "generations/.incoming"
-    or any generation: Generation { path == "generations/.old-{generation.name()}" }
-}
-
-// So a generation isn't deleted, or written to, while it has its name.
-pub proof fn no_generation_is_a_working_folder(generation: Generation) {
-  claim not is_working_folder(folder_of(generation))
-}
-
-fn is_generation(name: Str) -> Bool { generations.parse(name) is not none }
-
-// Whether a name on the shelf is that of a folder that's being filled or emptied.
-fn is_working(name: Str) -> Bool {
-  "{shelf}/{name}" == incoming or named_after(retired_prefix, name) is not none
-}
-
-// Returns the names by which a real path passes through the shelf of this store, or of any other.
-fn shelved_names(real_path: Str) -> List<Text> {
-  names = real_path.split('/').list()
-  var found = List<Text>()
-  for at in 1..names.size {
-    if names[at - 1] == shelf { found.push(names[at]) }
-  }
-
-  found
 }
 
 // Returns none if nothing has been published yet.
@@ -232,17 +138,6 @@ fn live_in(top: io.Folder) -> Generation? {
 
 fn foreign_link(top: io.Folder) -> Refused {
   Refused { reason: "{top.name_of(link)} isn't a link to a generation" }
-}
-
-// Opens a folder that's to be published. What a killed run has left may pass the check, though
-// some of its files are missing.
-pub fn open_drop(path: Path) -> io.Folder {
-  drop = io.Folder.open_to_read(path)
-  if shelved_names(io.real_path(path)).any(name => is_working(name)) {
-    fail Refused { reason: "that folder is ferry's own, and may have only part of a timetable" }
-  }
-
-  drop
 }
 
 fn Store.make_live(self, generation: Generation) {
