@@ -96,13 +96,13 @@ fn Store.clear_leftovers(self) -> List<(Text, Outcome)> {
 
   var outcomes = List<(Text, Outcome)>()
   if @top.stat(new_link)?.kind == :link {
-    outcomes.push((new_link, attempt(() => @top.remove(new_link))))
+    outcomes.push((new_link, outcome_of(() => @top.remove(new_link))))
   }
 
   for name in @top.list_names(shelf) {
     if not is_working(name) { continue }
-    outcome = attempt(() => {
-      if named_after(retired_prefix, name) is some(named) { @discard_overtaken_attempt(named) }
+    outcome = outcome_of(() => {
+      if named_after(retired_prefix, name) is some(named) { @discard_overtaken_publish(named) }
       @discard("{shelf}/{name}")
     })
 
@@ -112,7 +112,7 @@ fn Store.clear_leftovers(self) -> List<(Text, Outcome)> {
   outcomes
 }
 
-fn attempt(removal: fn() fails io.Error) -> Outcome {
+fn outcome_of(removal: fn() fails io.Error) -> Outcome {
   removal() catch e { return :failed(e) }
   :removed
 }

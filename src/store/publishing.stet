@@ -114,13 +114,24 @@ pub fn Store.publish(self, drop: io.Folder, approval: Approval) -> (Generation, 
   }
 
   for other in all_named_after(retired_prefix, @top.list_names(shelf)) {
-    if history.all.has(other) { @discard_overtaken_attempt(other) }
+    if history.all.has(other) { @discard_overtaken_publish(other) }
   }
 
-  @discard_attempt(generation)
-  checked = @stage(drop, approval, generation, history) catch e {
+  @discard_unfinished_publish(generation)
+  checked = {
+    copied = @copy_and_check(drop)
+    if history.live is some(live) {
+      @require_approval(live, copied.timetable, copied.files, approval)
+    }
+
+    copied.folder.sync_tree()
+    @upgrade_older_store(history)
+    @top.rename_new(incoming, aside_of(generation))
+    @save_record(generation, :files(take copied.files))
+    take copied.timetable
+  } catch e {
     // The first failure is the one to report. If this fails too, the next publish tries again.
-    @discard_attempt(generation) catch _ {}
+    @discard_unfinished_publish(generation) catch _ {}
     fail e
   }
 
@@ -133,40 +144,34 @@ spec fn is_unused(generation: Generation, history: History) -> Bool {
   not history.all.has(generation) and not history.foreign.has(generation)
 }
 
+// The scheduler's folder as it is in .incoming, where it has passed the check.
+data CheckedCopy { folder: io.Folder, timetable: Timetable, files: Checksums }
+
 // It's the copy that's checked and compared, since the scheduler can still change the original.
-fn Store.stage(
-  self,
-  drop: io.Folder,
-  approval: Approval,
-  generation: Generation,
-  history: History,
-) -> Timetable {
+fn Store.copy_and_check(self, drop: io.Folder) -> CheckedCopy {
   @top.make_folders(incoming, durable: false)
-  staged = @top.subfolder(incoming)
-  folders.copy_all(drop, staged)
-  checked = folders.check_with_clutter(staged)
-  files = folders.checksums(staged)
-  if history.live is some(live) { @require_approval(live, checked, files, approval) }
-  staged.sync_tree()
-
-  // The store stops being an older one when the live generation has a record. They're in order, so
-  // by then all those that only have a number have theirs.
-  for earlier in history.older { @save_record(earlier, :older) }
-
-  @top.rename_new(incoming, aside_of(generation))
-  @save_record(generation, :files(files))
-  checked
+  folder = @top.subfolder(incoming)
+  folders.copy_all(drop, folder)
+  checked = folders.check_with_clutter(folder)
+  files = folders.checksums(folder)
+  CheckedCopy { folder, timetable: checked, files }
 }
 
-// Removes all that's left of an attempt to publish this generation.
-fn Store.discard_attempt(self, generation: Generation) {
+// The store stops being an older one when the live generation has a record. They're in order, so by
+// then all those that only have a number have theirs.
+fn Store.upgrade_older_store(self, history: History) {
+  for earlier in history.older { @save_record(earlier, :older) }
+}
+
+// Removes all that's left of a publish of this generation that failed or was killed.
+fn Store.discard_unfinished_publish(self, generation: Generation) {
   @discard(incoming)
   @top.remove(record_file_of(generation))
   @discard(aside_of(generation))
 }
 
 // Removes a killed publish's copy and checksums, if an earlier ferry has since taken their name.
-fn Store.discard_overtaken_attempt(self, generation: Generation) {
+fn Store.discard_overtaken_publish(self, generation: Generation) {
   // The copy goes last, since nothing else shows whose checksums they were.
   claim before Store.discard(_, _) { Store.save_record(self, generation, :older) returned _ }
 
