@@ -37,8 +37,8 @@ fn parse_number(digits: Str) -> Number? { Number.of(try digits.to_int()) }
 pub data History {
   live: Generation?,
   all: List<Generation>,
-  older: List<Generation> = [],    // those of `all` that are from before there were records
-  foreign: List<Generation> = [],  // the names that other people's folders have taken
+  before_records: List<Generation> = [],  // in an older store, those of `all` that have no record
+  foreign: List<Generation> = [],         // the names that other people's folders have taken
 }
 
 // What a store seems to have in it, going by names alone.
@@ -50,7 +50,7 @@ pub data Shelf {
 }
 
 // Whether the store was last published in before there were records.
-fn Shelf.is_older(self) -> Bool {
+fn Shelf.is_older_store(self) -> Bool {
   if @live is some(live) { return not @recorded.has(live) }
   @named.any(one => one.previous is not none and not @recorded.has(one))
 }
@@ -70,7 +70,7 @@ pub fn Shelf.history(self) -> History {
   // 000001 or spare.
   claim every one in result.all {
     if one.previous is none and not @recorded.has(one) and one != @live {
-      @is_older() and (one.number == 1 or @is_spare_number(one.number))
+      @is_older_store() and (one.number == 1 or @is_spare_number(one.number))
     }
   }
 
@@ -79,27 +79,28 @@ pub fn Shelf.history(self) -> History {
     one.previous is none
       and one != @live
       and (@set_aside.has(one) or not @recorded.has(one))
-      and not (@is_older() and one.number == 1)
+      and not (@is_older_store() and one.number == 1)
   }
 
   claim every one: Generation {
-    result.older.has(one) == (@is_older() and result.all.has(one) and not @recorded.has(one))
+    result.before_records.has(one)
+      == (@is_older_store() and result.all.has(one) and not @recorded.has(one))
   }
 
   // Where two folders have a spare's number, it's the one that's vouched for.
-  is_older = @is_older()
+  is_older_store = @is_older_store()
   certain = @named.filter(one => @vouches_for(one))
-  possible = @named.filter(one => is_older or @recorded.has(one))
+  possible = @named.filter(one => is_older_store or @recorded.has(one))
   spares = History { live: @live, all: certain + possible }.spares()
 
   foreign = @named.filter(
-    one => not (@vouches_for(one) or spares.has(one) or (is_older and one.number == 1))
+    one => not (@vouches_for(one) or spares.has(one) or (is_older_store and one.number == 1))
   )
   all = @named.filter(one => not foreign.has(one))
   History {
     live: @live,
     all,
-    older: all.filter(one => is_older and not @recorded.has(one)),
+    before_records: all.filter(one => is_older_store and not @recorded.has(one)),
     foreign,
   }
 }

@@ -6,9 +6,16 @@ pub type Checksums = Map<Text, Text?>
 
 pub type Record =
   | files(Checksums)
-  | older  // it was published before there were records, so its files aren't known
+  // The generation is this program's, but its files aren't known, so it's judged by the timetable
+  // rules alone. A publish saves this for each of an older store's generations that has no record.
+  // It also stands in for a killed publish's record whose name an earlier ferry has taken, until
+  // the next publish or cleanup saves it in that one's place.
+  | no_checksums
 
-pub Record is Json { is_saved = true }
+pub Record is Json {
+  is_saved = true
+  no_checksums as "older"
+}
 
 // Returns a line for each file that's missing, changed or added.
 pub fn differences(published: Checksums, found: Checksums) -> List<Text> {

@@ -89,7 +89,7 @@ fn Store.clear_leftovers(self) -> List<(Text, Outcome)> {
 
   // A record is only replaced by the one that its generation was already judged by.
   claim before Store.save_record(_, generation, record) {
-    record is :older and own_record(@top, generation) returned some(:older)
+    record is :no_checksums and record_to_judge_by(@top, generation) returned some(:no_checksums)
   }
 
   claim never uses files except [files.read, io.Folder.remove, Store.save_record, Store.discard]

@@ -7,14 +7,17 @@ pub data Damaged { live: Generation, problems: List<Text> }
 // Returns the checksums that the live generation was published with, if they're on record.
 fn recorded_files(top: io.Folder, live: Generation) -> Checksums? {
   claim if succeeds {
-    any own_record(parent, generation) returned found {
+    any record_to_judge_by(parent, generation) returned found {
       identical(parent, top)
         and generation == live
         and if found is some(:files(published)) { result == published } else { result is none }
     }
   }
 
-  record = own_record(top, live) catch Refused(e) { fail Damaged { live, problems: [e.reason] } }
+  record = record_to_judge_by(top, live) catch Refused(e) {
+    fail Damaged { live, problems: [e.reason] }
+  }
+
   if record is some(:files(published)) { published } else { none }
 }
 

@@ -10,7 +10,7 @@
 //
 // A record comes and goes while its folder is set aside as .old-NAME. So no crash parts a
 // generation from its record, or leaves one that vouches for whichever folder takes the name next.
-// An earlier ferry may take that name for a generation, which `own_record` allows for.
+// An earlier ferry may take that name for a generation, which `record_to_judge_by` allows for.
 part of store
 
 const link = "current"

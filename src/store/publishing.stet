@@ -47,8 +47,9 @@ pub fn Store.publish(self, drop: io.Folder, approval: Approval) -> (Generation, 
   // says nothing of its generation's files.
   claim before Store.save_record(_, target, record) {
     any Store.history(_) returned history {
-      if record is :older {
-        history.older.has(target) or own_record(@top, target) returned some(:older)
+      if record is :no_checksums {
+        history.before_records.has(target)
+          or record_to_judge_by(@top, target) returned some(:no_checksums)
       } else {
         is_unused(target, history)
       }
@@ -160,7 +161,7 @@ fn Store.copy_and_check(self, drop: io.Folder) -> CheckedCopy {
 // The store stops being an older one when the live generation has a record. They're in order, so by
 // then all those that only have a number have theirs.
 fn Store.upgrade_older_store(self, history: History) {
-  for earlier in history.older { @save_record(earlier, :older) }
+  for earlier in history.before_records { @save_record(earlier, :no_checksums) }
 }
 
 // Removes all that's left of a publish of this generation that failed or was killed.
@@ -173,11 +174,15 @@ fn Store.discard_unfinished_publish(self, generation: Generation) {
 // Removes a killed publish's copy and checksums, if an earlier ferry has since taken their name.
 fn Store.discard_overtaken_publish(self, generation: Generation) {
   // The copy goes last, since nothing else shows whose checksums they were.
-  claim before Store.discard(_, _) { Store.save_record(self, generation, :older) returned _ }
+  claim before Store.discard(_, _) {
+    Store.save_record(self, generation, :no_checksums) returned _
+  }
 
   if not @top.exists(record_file_of(generation)) { return }
-  record = own_record(@top, generation) catch Refused(_) { return }  // A damaged one stays so.
-  if record is not some(:older) { return }
-  @save_record(generation, :older)
+
+  // A damaged one stays so.
+  record = record_to_judge_by(@top, generation) catch Refused(_) { return }
+  if record is not some(:no_checksums) { return }
+  @save_record(generation, :no_checksums)
   @discard(aside_of(generation))
 }

@@ -30,8 +30,9 @@ fn Store.save_record(self, generation: Generation, record: Record) {
   @top.rename(new_record, record_file_of(generation))
 }
 
-// Returns none if it has no record, and is refused if that's damaged.
-fn record_in(top: io.Folder, generation: Generation) -> Record? {
+// Returns whichever record is saved under the generation's name, even a killed publish's, or none
+// if there isn't one. It's refused if that's damaged.
+fn saved_record(top: io.Folder, generation: Generation) -> Record? {
   claim if succeeds {
     if result is some(found) {
       any io.Folder.read(parent, path, _) returned saved {
@@ -53,16 +54,16 @@ fn record_in(top: io.Folder, generation: Generation) -> Record? {
   json.decode_saved<Record>(saved) catch _ { fail cannot_check(top, generation, "damaged") }
 }
 
-// Returns the record to judge a generation by. One that lists exactly the files of .old-NAME is
-// from a publish that was killed, so NAME itself was made by an earlier ferry, which kept none.
-fn own_record(top: io.Folder, generation: Generation) -> Record? {
+// Returns the saved record, unless that lists exactly the files of .old-NAME. Then it's from a
+// publish that was killed, so NAME itself was made by an earlier ferry, which kept no checksums.
+fn record_to_judge_by(top: io.Folder, generation: Generation) -> Record? {
   // No other saved record is ignored.
   claim if succeeds {
-    any record_in(parent, named) returned saved {
+    any saved_record(parent, named) returned saved {
       identical(parent, top)
         and named == generation
         and (identical(result, saved)
-          or (result is some(:older)
+          or (result is some(:no_checksums)
             and saved is some(:files(published))
             and any folders.checksums(folder) returned found {
               was_opened_at(folder, top, aside_of(generation)) and found == published
@@ -72,8 +73,8 @@ fn own_record(top: io.Folder, generation: Generation) -> Record? {
 
   // A writer replaces such a record before it deletes the folder, so the folder is read first.
   set_aside = files_set_aside(top, generation)
-  record = record_in(top, generation)
-  if record is some(:files(published)) and set_aside == published { return :older }
+  record = saved_record(top, generation)
+  if record is some(:files(published)) and set_aside == published { return :no_checksums }
   record
 }
 

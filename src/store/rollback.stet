@@ -13,8 +13,8 @@ pub fn Store.roll_back(self) -> Generation {
 
   // Unless it's from before there were records, it has just the files that its record lists.
   claim before Store.make_live(_, target) {
-    any Store.history(_) returned history { history.older.has(target) }
-      or any own_record(top, generation) returned some(record) {
+    any Store.history(_) returned history { history.before_records.has(target) }
+      or any record_to_judge_by(top, generation) returned some(record) {
         identical(top, @top)
           and generation == target
           and if record is :files(published) {
@@ -35,8 +35,8 @@ pub fn Store.roll_back(self) -> Generation {
 
   // It passed once, but somebody may have meddled with it since.
   folder = @top.subfolder(folder_of(earlier))
-  if not history.older.has(earlier) {
-    record = own_record(@top, earlier) else fail cannot_check(@top, earlier, "missing")
+  if not history.before_records.has(earlier) {
+    record = record_to_judge_by(@top, earlier) else fail cannot_check(@top, earlier, "missing")
     if record is :files(published) {
       problems = records.differences(published, folders.checksums(folder))
       if not problems.is_empty() { fail Rejected { problems } }
