@@ -17,6 +17,13 @@ pub Record is Json {
   no_checksums as "older"
 }
 
+pub fn Record.checksums(take self) -> Checksums? {
+  match take self {
+    :files(published) => published
+    :no_checksums => none
+  }
+}
+
 // Returns a line for each file that's missing, changed or added.
 pub fn differences(published: Checksums, found: Checksums) -> List<Text> {
   claim result.is_empty() == (found == published)

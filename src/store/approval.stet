@@ -20,7 +20,7 @@ fn Store.require_approval(
   // Unless it's approved outright, or has just the live one's recorded files, no line lacks
   // approval.
   claim if succeeds and approval is :listed(file, day) {
-    any recorded_files(top, generation) returned some(published) {
+    any live_checksums(top, generation) returned some(published) {
       identical(top, @top) and generation == live and published == files
     }
       or any read_intact(top, generation) returned found {
@@ -33,7 +33,7 @@ fn Store.require_approval(
   :listed(approved, first_day) = approval else return
 
   // Its own files change nothing if the live timetable is intact, and repair it if it isn't.
-  if recorded_files(@top, live) == files { return }
+  if live_checksums(@top, live) == files { return }
 
   replaced = read_intact(@top, live)
   lines = reports.unapproved(changes.between(replaced, next, first_day), approved)

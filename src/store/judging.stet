@@ -1,11 +1,12 @@
-// Judging a generation by its record, before it's compared with or rolled back to.
+// Judging a generation by its record, before it's compared with or rolled back to. Either way, its
+// checksums are looked up, and `confirm_files` holds its folder to them.
 part of store
 
 // The failure for a live timetable that can't be compared, with a line for each thing that's wrong.
 pub data Damaged { live: Generation, problems: List<Text> }
 
 // Returns the checksums that the live generation was published with, if they're on record.
-fn recorded_files(top: io.Folder, live: Generation) -> Checksums? {
+fn live_checksums(top: io.Folder, live: Generation) -> Checksums? {
   claim if succeeds {
     any record_to_judge_by(parent, generation) returned found {
       identical(parent, top)
@@ -18,7 +19,21 @@ fn recorded_files(top: io.Folder, live: Generation) -> Checksums? {
     fail Damaged { live, problems: [e.reason] }
   }
 
-  if record is some(:files(published)) { published } else { none }
+  (try record).checksums()
+}
+
+// Returns the checksums that a rollback's target was published with, if they're on record. Only in
+// an older store may it have no record at all.
+fn spare_checksums(top: io.Folder, spare: Generation, history: History) -> Checksums? {
+  if history.before_records.has(spare) { return none }
+  record = record_to_judge_by(top, spare) else fail cannot_check(top, spare, "missing")
+  record.checksums()
+}
+
+// Turns a generation away unless it has just the files that were published, if those are known.
+fn confirm_files(folder: io.Folder, published: Checksums?) {
+  problems = records.differences(published else return, folders.checksums(folder))
+  if not problems.is_empty() { fail Rejected { problems } }
 }
 
 // Reads the live timetable, to compare another with it. The caller has to keep cleanup away.
@@ -28,7 +43,7 @@ fn read_intact(top: io.Folder, live: Generation) -> Timetable {
     any folders.check_with_clutter(opened) returned passed {
       was_opened_at(opened, top, folder_of(live))
         and identical(passed, result)
-        and any recorded_files(parent, generation) returned recorded {
+        and any live_checksums(parent, generation) returned recorded {
           identical(parent, top)
             and generation == live
             and if recorded is some(expected) {
@@ -40,22 +55,23 @@ fn read_intact(top: io.Folder, live: Generation) -> Timetable {
     }
   }
 
-  published = recorded_files(top, live)
+  published = live_checksums(top, live)
   folder = unless_gone(top, live, () => top.subfolder(folder_of(live)))
-
-  // The checksums come last, or a file that's lost just after they're taken would go unnoticed.
-  checked = folders.check_with_clutter(folder) catch Rejected(e) {
-    confirm_files(folder, live, published)
+  check_then_confirm(folder, published) catch Rejected(e) {
     fail Damaged { live, problems: e.problems }
   }
-
-  confirm_files(folder, live, published)
-  checked
 }
 
-fn confirm_files(folder: io.Folder, live: Generation, published: Checksums?) {
-  problems = records.differences(published else return, folders.checksums(folder))
-  if not problems.is_empty() { fail Damaged { live, problems } }
+// The checksums come last, or a file that's lost just after they're taken would go unnoticed. If
+// both fail, it's the files that are reported.
+fn check_then_confirm(folder: io.Folder, published: Checksums?) -> Timetable {
+  checked = folders.check_with_clutter(folder) catch Rejected(e) {
+    confirm_files(folder, published)
+    fail e
+  }
+
+  confirm_files(folder, published)
+  checked
 }
 
 // A live generation that has lost its whole folder is damaged, like one that has lost a file.

@@ -35,14 +35,7 @@ pub fn Store.roll_back(self) -> Generation {
 
   // It passed once, but somebody may have meddled with it since.
   folder = @top.subfolder(folder_of(earlier))
-  if not history.before_records.has(earlier) {
-    record = record_to_judge_by(@top, earlier) else fail cannot_check(@top, earlier, "missing")
-    if record is :files(published) {
-      problems = records.differences(published, folders.checksums(folder))
-      if not problems.is_empty() { fail Rejected { problems } }
-    }
-  }
-
+  confirm_files(folder, spare_checksums(@top, earlier, history))
   _ = folders.check_with_clutter(folder)
   @make_live(earlier)
   earlier
