@@ -172,15 +172,9 @@ fn Publish.approval(self) -> Approval {
 }
 
 fn publish(top: system.Setting, folder: Path, approval: Approval) -> u8 {
-  // A mistyped folder mustn't leave a new store behind.
-  drop = store.open_drop(folder)
-  if io.is_within("{top}/generations", folder) {
-    fail Refused { reason: "the store can't be inside the folder that's published" }
-  }
-
   // The folder may be an old generation, which a cleanup can take apart until it's this run's turn.
   (generation, checked) = {
-    opened = Store.create(top, drop)
+    opened = Store.create(top, folder)
     opened.publish(store.open_drop(folder), approval)
   }
 

@@ -3,15 +3,8 @@
 // a part of its own, and store/layout.stet says what's in the folder.
 //
 // Whoever changes a store holds an exclusive lock on its top folder. Readers never wait for that.
-part store/pinning
-part store/cleanup
-part store/publishing
-part store/approval
-part store/recording
-part store/judging
-part store/rollback
-part store/locations
-part store/layout
+part store/approval, store/cleanup, store/judging, store/layout, store/locations
+part store/pinning, store/publishing, store/recording, store/rollback
 
 import file_details
 import io
@@ -42,20 +35,10 @@ spec fn Store.has_sole_use(self) -> Bool {
 }
 
 // Opens a store to publish `drop` in, or makes a new one, and waits for any other writer to finish.
-pub fn Store.create(path: system.Setting, drop: io.Folder) -> Store {
+pub fn Store.create(path: system.Setting, drop: Path) -> Store {
   claim if succeeds { result.has_sole_use() }
 
-  (existing, missing) = split_at_missing(path)
-  real_path = io.real_path("{existing}") + missing
-  if shelved_names(real_path).any(name => is_generation(name) or is_working(name)) {
-    fail Refused { reason: "the store can't be inside a published timetable" }
-  }
-
-  // A drop that's turned away, as when the two were swapped, mustn't leave a store in a timetable.
-  if not io.exists("{path}/generations") and is_in_timetable(existing) {
-    _ = folders.check_without_clutter(drop)
-  }
-
+  require_safe_location(path, drop)
   top = io.Folder.open_or_create("{path}")
   turn = top.lock()
   _ = live_in(top)  // A folder with a `current` of its own is refused before it gains a shelf.

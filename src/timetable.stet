@@ -4,7 +4,7 @@ import ./boats { Fault }
 import ./sailings { Listing, Place, Row, Sailing }
 import ./sheets { NumberedRow, Sheet }
 
-pub const fleet_file = "fleet.csv"
+pub const fleet_file: Literal = "fleet.csv"
 
 pub data Source { name: Text, text: Text }
 

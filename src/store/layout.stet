@@ -15,7 +15,7 @@ part of store
 
 const link = "current"
 const new_link = ".current.new"
-const shelf = "generations"
+const shelf: Literal = "generations"
 const incoming = "generations/.incoming"
 const retired_prefix = ".old-"
 const record_prefix = ".record-"

@@ -1,5 +1,30 @@
 // Where a store may be, and which folders may be published in one.
+//
+// A new store's path is a system.Setting, the text that the operator typed, because it has to be
+// taken apart and climbed. A Path doesn't allow that, and plain text can't become a path again. The
+// constants that are joined to it are Literals, since any other text would count as data.
 part of store
+
+// Judges where a store is, or would be, before any folder is made for it.
+fn require_safe_location(path: system.Setting, drop_path: Path) {
+  // A mistyped folder mustn't leave a new store behind.
+  drop = open_drop(drop_path)
+  shelf_path: system.Setting = "{path}/{shelf}"
+  if io.is_within("{shelf_path}", drop_path) {
+    fail Refused { reason: "the store can't be inside the folder that's published" }
+  }
+
+  (existing, missing) = split_at_missing(path)
+  real_path = io.real_path("{existing}") + missing
+  if shelved_names(real_path).any(name => is_generation(name) or is_working(name)) {
+    fail Refused { reason: "the store can't be inside a published timetable" }
+  }
+
+  // A drop that's turned away, as when the two were swapped, mustn't leave a store in a timetable.
+  if not io.exists("{shelf_path}") and is_in_timetable(existing) {
+    _ = folders.check_without_clutter(drop)
+  }
+}
 
 // Opens a folder that's to be published. What a killed run has left may pass the check, though
 // some of its files are missing.
@@ -29,11 +54,14 @@ fn split_at_missing(path: system.Setting) -> (system.Setting, Text) {
   (existing, missing)
 }
 
-// Whether this folder, or one above it, has a fleet.
+// Whether this folder, or one above it, has a fleet. It climbs by `..`, which leads to the real
+// parent even where the path came through a link. The real path is only text, and can't be opened,
+// but it has one part for each folder from here to the root, so it says when to stop.
 fn is_in_timetable(folder: system.Setting) -> Bool {
   var above = folder
   for _ in io.real_path("{folder}").split('/') {
-    if io.exists("{above.join_path("fleet.csv")}") { return true }
+    fleet = above.join_path("{timetable.fleet_file}")
+    if io.exists("{fleet}") { return true }
     above = above.join_path("..")
   }
 
