@@ -71,7 +71,7 @@ test "a folder with no fleet, a link or text that isn't UTF-8 is turned away" wi
     remove_file("a/fleet.csv")
     expect run_command("check a") == rejection("there is no fleet.csv")
 
-    main_host().run_function(() => file_details.make_symlink("fleet.csv", "b/link"))
+    make_link("fleet.csv", "b/link")
     expect run_command("check b") == rejection("link is neither a plain file nor a folder")
 
     write_file("c/sailings/out.csv", [0xff])
@@ -130,7 +130,7 @@ test "files of any size are copied exactly, and so are empty folders" with scena
   with_drops(() => {
     bytes = List.filled_by(each(0, 1, 300_001), at => u8(at % 251))
     write_file("a/maps/sound.png", bytes)
-    main_host().run_function(() => io.make_folders("a/notices"))
+    make_folders("a/notices")
     publish_each(["a"])
     power_loss()
     expect read_file_bytes("store/generations/000001/maps/sound.png") == bytes
@@ -201,7 +201,7 @@ test "whatever interrupts the first publish, nothing is live or all of it is" wi
   with_drops(() => {
     outcome = simulate(() => run_command("publish store a"))
     power_loss()
-    has_link = main_host().run_function(() => io.exists("store/current"))
+    has_link = exists("store/current")
     expect if has_link { is_live("a") } else { outcome.exit_code != 0 }
     publish_each(["b"])
     expect is_live("b")
@@ -305,12 +305,18 @@ fn Change.make(self, file: Path) {
   }
 }
 
-// Returns the name of all that's below a folder, with the bytes of each file.
-fn tree_in(folder: Path) -> List<(Text, List<u8>?)> {
+// Only a plain file has bytes.
+data Found { name: Text, is_folder: Bool, bytes: List<u8>? }
+
+// Returns all that's below a folder.
+fn tree_in(folder: Path) -> List<Found> {
   main_host().run_function(() => {
-    io
-      .walk(folder, _ => true)
-      .map(entry => (entry.name, if entry.stat.kind is :file { io.read(entry.path) } else { none }))
+    entries = io.walk(folder, _ => true)
+    entries.map(entry => Found {
+      name: entry.name,
+      is_folder: entry.stat.kind is :folder,
+      bytes: if entry.stat.kind is :file { io.read(entry.path) } else { none },
+    })
   })
 }
 
@@ -353,7 +359,7 @@ test "the live timetable isn't taken for a store" with scenarios {
 test "no command changes a generation, whichever part of it is given as the store" with scenarios {
   with_drops(() => {
     publish_each(["a", "b"])
-    main_host().run_function(() => file_details.make_symlink("store/current", "signs"))
+    make_link("store/current", "signs")
     before = tree_in("store")
 
     generation = each("store/current", "signs", "store/generations/000001")
@@ -525,13 +531,7 @@ fn Mishap.befall(self, file: Path) {
 
 // Returns the bytes of each file below a folder, and none for each link.
 fn files_in(folder: Path) -> Map<Text, List<u8>?> {
-  main_host().run_function(() => {
-    entries = io.walk(folder, _ => true).filter(entry => entry.stat.kind is not :folder)
-    Map.of(
-      entries,
-      entry => (entry.name, if entry.stat.kind is :file { io.read(entry.path) } else { none }),
-    )
-  })
+  Map.of(tree_in(folder).filter(found => not found.is_folder), found => (found.name, found.bytes))
 }
 
 test "a rollback gives readers the files that were published, or names each that differs"
@@ -577,7 +577,7 @@ test "whatever interrupts a publish, later damage to what went live is noticed" 
     if each(false, true) { publish_each(["a"]) }
     _ = simulate(() => run_command("publish store b --approved ok"))
     power_loss()
-    if not main_host().run_function(() => io.exists("store/current")) { return }
+    if not exists("store/current") { return }
     target = main_host().run_function(() => io.real_path("store/current"))
     publish_each(["c"])
     remove_file("{target}/sailings/back.csv")
@@ -653,17 +653,7 @@ const own_names: List<Text> = [
 fn expect_like_twin(arguments: Str, edit own: List<Text>) {
   for name in own_names {
     if names_in("store/generations").has(name) { continue }
-    main_host().run_function(() => {
-      io.make_folders("store/generations/{name}/sailings")
-      for file in ["fleet.csv", "sailings/out.csv", "sailings/back.csv"] {
-        (from, to): (Path, Path) = ("e", "store/generations/{name}")
-        io.copy_file(
-          from.inside(file) else panic("it's inside"),
-          to.inside(file) else panic("it's inside"),
-        )
-      }
-    })
-
+    copy_drop("e", "store/generations/{name}")
     own.push(name)
   }
 
@@ -716,7 +706,7 @@ test "a first publish passes over a name that's taken, even after one was interr
   with_drops(() => {
     _ = simulate(() => run_command("publish store a"))
     power_loss()
-    is_free = not main_host().run_function(() => io.exists("store/generations/000001"))
+    is_free = not exists("store/generations/000001")
     if is_free { write_file("store/generations/000001/fleet.csv", "mine") }
     expect run_command("publish store b --approved ok").stdout.starts_with("published 000002")
     publish_each(["c", "d"])
@@ -728,11 +718,8 @@ test "a first publish passes over a name that's taken, even after one was interr
 // Makes a store as it was before there were records. The last of these folders is the live one.
 fn write_older_store(names: [Str]) {
   for name in names { write_drop("store/generations/{name}") }
-  live = "generations/{names[names.size - 1]}"
-  main_host().run_function(() => {
-    file_details.make_symlink_below(io.Folder.open_to_edit("store"), "current", live)
-    io.sync_tree(".")
-  })
+  relink("store", names[names.size - 1])
+  main_host().run_function(() => io.sync_tree("."))
 }
 
 test "an older store keeps its generations and the scheduler's folders, whatever interrupts it"
@@ -802,8 +789,7 @@ test "cleanup alone clears away all that an interrupted swap has left" with scen
 test "cleanup removes a link that was never swapped in, and no file of that name" with scenarios {
   with_drops(() => {
     publish_each(["a"])
-    main_host()
-      .run_function(() => file_details.make_symlink("generations/000001", "store/.current.new"))
+    make_link("generations/000001", "store/.current.new")
     expect run_command("cleanup store") == CommandResult { stdout: "removed .current.new\n" }
     expect is_live("a")
 
@@ -834,11 +820,9 @@ test "cleanup removes nothing if the link has gone" with scenarios {
 test "no command acts on a link that leads anywhere but to a generation" with scenarios {
   with_drops(() => {
     publish_each(["a", "b", "c", "d"])
-    main_host().run_function(() => {
-      io.remove("store/current")
-      target: Path = each("../a", "generations/.incoming", "generations/000001/sailings")
-      file_details.make_symlink(target, "store/current")
-    })
+    delete("store/current")
+    target: Path = each("../a", "generations/.incoming", "generations/000001/sailings")
+    make_link(target, "store/current")
 
     before = names_in("store/generations")
     refused = refusal("store/current isn't a link to a generation")
@@ -940,7 +924,7 @@ test "a publish that has waited its turn doesn't copy what's half removed by the
       _turn = io.lock("store/")
       waiting = start_command("publish store store/generations/000001")
       wait(1s)
-      io.rename("store/generations/000001", "store/generations/.old-000001")
+      move("store/generations/000001", "store/generations/.old-000001")
       io.remove("store/generations/.old-000001/sailings/back.csv")
       waiting
     })
@@ -960,7 +944,7 @@ test "what a killed cleanup or publish has left can't be published" with scenari
     // The timetable is still sound without this file.
     left: Path = "store/generations/{each(".old-000007", ".incoming")}"
     remove_file("b/sailings/back.csv")
-    main_host().run_function(() => io.rename("b", left))
+    move("b", left)
     before = tree_in("store")
 
     expect run_command("publish store {left}") == refusal(unfinished)
@@ -1336,10 +1320,7 @@ test "a list is no good once a publish or a rollback has overtaken it" with scen
 
 // Writes a drop that's the timetable a with one more sailing.
 fn write_addition(name: Str) {
-  for file in ["fleet.csv", "sailings/out.csv", "sailings/back.csv"] {
-    write_file("{name}/{file}", read_file("a/{file}") else panic("it exists"))
-  }
-
+  copy_drop("a", name)
   write_file("{name}/sailings/more.csv", "{header}{name},a,2027-03-03,Aith,08:00,Brae,09:00\n")
 }
 
@@ -1429,12 +1410,10 @@ test "a folder with clutter gets the same answer as without it, and keeps it" wi
 test "a folder whose only sailings are in clutter has none" with scenarios {
   with_drops(() => {
     publish_each(["a"])
-    main_host().run_function(() => {
-      io.rename("b/sailings", "b/.old")
-      io.make_folders("b/sailings")
-      io.rename("b/.old/out.csv", "b/sailings/out.csv~")
-      io.rename("b/.old", "b/sailings/.old")
-    })
+    move("b/sailings", "b/.old")
+    make_folders("b/sailings")
+    move("b/.old/out.csv", "b/sailings/out.csv~")
+    move("b/.old", "b/sailings/.old")
 
     command = each(Request.all).arguments.replace("STORE", "store").replace("DROP", "b")
     expect run_command(command) == rejection("there are no sailings")
@@ -1448,10 +1427,8 @@ test "the folder's own name, and the path to it, aren't clutter" with scenarios 
     expected = run_command(request.replace("STORE", "twin").replace("DROP", "b"))
 
     drop: Path = each(".march", "march~", "~$march", ".drafts/march")
-    main_host().run_function(() => {
-      io.make_folders(".drafts")
-      io.rename("b", drop)
-    })
+    make_folders(".drafts")
+    move("b", drop)
 
     given = drop.display() + each("", "/.", "/sailings/..")
     expect run_command(request.replace("STORE", "store").replace("DROP", given)) == expected
@@ -1496,14 +1473,13 @@ test "a file or a folder that becomes clutter during a publish, or stops being i
     name: Path = each("b/notices", "b/notices/fog.txt")
     backup: Path = "{name}~"
     with_it = tree_in("b")
-    main_host().run_function(() => io.rename(name, backup))
-    without_it = tree_in("b").filter(((path, _)) => not path.contains("~"))
+    move(name, backup)
+    without_it = tree_in("b").filter(found => not found.name.contains("~"))
 
     is_restored = each(false, true)
-    if not is_restored { main_host().run_function(() => io.rename(backup, name)) }
+    if not is_restored { move(backup, name) }
     (from, to) = if is_restored { (backup, name) } else { (name, backup) }
-    outcome =
-      interrupt("publish store b", () => main_host().run_function(() => io.rename(from, to)))
+    outcome = interrupt("publish store b", () => move(from, to))
     if outcome.exit_code == 0 {
       expect [with_it, without_it].has(tree_in("store/current"))
     } else {
@@ -1601,6 +1577,20 @@ fn delete(folder: Path) { main_host().run_function(() => io.remove_tree(folder))
 
 fn move(from: Path, to: Path) { main_host().run_function(() => io.rename(from, to)) }
 
+fn exists(path: Path) -> Bool { main_host().run_function(() => io.exists(path)) }
+
+fn make_folders(path: Path) { main_host().run_function(() => io.make_folders(path)) }
+
+fn make_link(target: Path, link: Path) {
+  main_host().run_function(() => file_details.make_symlink(target, link))
+}
+
+fn copy_drop(from: Path, to: Str) {
+  for file, bytes in files_in(from) {
+    write_file("{to}/{file}", bytes else panic("it's a plain file"))
+  }
+}
+
 test "a cleanup while the live folder is missing spares the scheduler's 000001" with scenarios {
   with_drops(() => {
     write_file("store/generations/000001/notes.txt", "mine")
@@ -1641,13 +1631,12 @@ test "a live folder that has gone can still be repaired after a cleanup" with sc
 }
 
 fn live_name(top: Path) -> Text? {
-  target = main_host().run_function(() => {
-    if io.exists("{top}/current") { some(file_details.link_target("{top}/current")) } else { none }
-  })
-
-  (try target).utf8_lossy().trim_prefix("generations/")
+  if not exists("{top}/current") { return none }
+  target = main_host().run_function(() => file_details.link_target("{top}/current"))
+  target.utf8_lossy().trim_prefix("generations/")
 }
 
+// Makes a generation live by hand.
 fn relink(top: Path, name: Str) {
   main_host().run_function(() => {
     io.remove("{top}/current")
@@ -1658,16 +1647,13 @@ fn relink(top: Path, name: Str) {
 
 // Publishes as ferry did before there were records. It took every number for a generation's.
 fn publish_as_earlier(top: Path, drop: Path) {
-  main_host().run_function(() => io.make_folders("{top}/generations"))
+  make_folders("{top}/generations")
   var taken = names_in("{top}/generations")
   if live_name(top) is some(live) { taken.push(live) }
   numbers = taken.filter_map(name => generations.parse(name)?.number)
   own = ((numbers.max() else 0) + 1).zero_pad(6)
   name = if live_name(top) is some(live) { "{own}-after-{live[..6]}" } else { own }
-  for file, bytes in files_in(drop) {
-    write_file("{top}/generations/{name}/{file}", bytes else panic("it's a plain file"))
-  }
-
+  copy_drop(drop, "{top}/generations/{name}")
   relink(top, name)
 }
 
@@ -1816,10 +1802,8 @@ test "a stray .old- name doesn't hide damage, before a cleanup or after it" with
   with_drops(() => {
     publish_each(["a"])
     Damage.lose_a_route.befall_first_generation()
-    main_host().run_function(() => {
-      io.make_folders("empty")
-      file_details.make_symlink("/here/a", "link")
-    })
+    make_folders("empty")
+    make_link("/here/a", "link")
 
     stray: Path = each("empty", "c", "ok", "link")
     move(stray, "store/generations/.old-000001")
@@ -1853,10 +1837,8 @@ test "a publish that fails leaves nothing new in a timetable, wherever in it the
     with scenarios {
   with_drops(() => {
     publish_each(["a", "b"])
-    main_host().run_function(() => {
-      file_details.make_symlink("store/current", "signs")
-      file_details.make_symlink("a/sailings", "routes")
-    })
+    make_link("store/current", "signs")
+    make_link("a/sailings", "routes")
 
     before = tree_in(".")
     published = ["store/current", "signs", "store/generations/000001", "store/generations/000009"]
