@@ -286,25 +286,6 @@ test "a rewrite that keeps each file's size and time doesn't go live in part" wi
   })
 }
 
-type Change = overwrite | replace | lengthen | shorten | rename | remove
-
-// The first two leave the file's size and time as they were.
-fn Change.make(self, file: Path) {
-  text = io.read_text(file)
-  match self {
-    :overwrite => rewrite_with_same_time(file, text.upper_ascii())
-    :replace => {
-      file_details.copy_with_times(file, "{file}.new")
-      rewrite_with_same_time("{file}.new", text.upper_ascii())
-      io.rename("{file}.new", file)
-    }
-    :lengthen => io.open_to_write(file).add("Sorry.")
-    :shorten => io.open_to_write(file).resize(3)
-    :rename => io.rename(file, "{file}.old")
-    :remove => io.remove(file)
-  }
-}
-
 // Only a plain file has bytes.
 data Found { name: Text, is_folder: Bool, bytes: List<u8>? }
 
@@ -326,10 +307,10 @@ test "however a drop changes, what goes live is all that it had at one moment" w
     notices: List<Path> = ["b/fog.txt", "b/tides.txt"]
     for file in notices { write_file(file.display(), "Expect delays.") }
     before = tree_in("b")
-    change = each(Change.all)
+    mishap: Mishap = each(:overwrite, :replace, :lengthen, :shorten, :rename, :remove)
     outcome = interrupt("publish store b", () => {
       main_host().run_function(() => {
-        for file in notices { change.make(file) }
+        for file in notices { mishap.befall(file) }
       })
     })
 
@@ -487,9 +468,13 @@ test "a generation from before there were records is judged by the rules alone" 
   })
 }
 
+// What may happen to one file. The first three keep its time, and its size unless it's empty.
 type Mishap =
   | alter_a_byte
+  | overwrite
+  | replace
   | lengthen
+  | shorten
   | empty
   | remove
   | rename
@@ -502,15 +487,21 @@ type Mishap =
   | add_empty_folder
 
 fn Mishap.befall(self, file: Path) {
-  bytes = io.read(file)
-  file_details.chmod(file, 0o644)
+  text = io.read_text(file)
   match self {
     :alter_a_byte => rewrite_with_same_time(file, "?")
+    :overwrite => rewrite_with_same_time(file, text.upper_ascii())
+    :replace => {
+      file_details.copy_with_times(file, "{file}.new")
+      rewrite_with_same_time("{file}.new", text.upper_ascii())
+      io.rename("{file}.new", file)
+    }
     :lengthen => io.open_to_write(file).add("\n")
+    :shorten => io.open_to_write(file).resize(3)
     :empty => io.open_to_write(file).resize(0)
     :remove => io.remove(file)
     :rename => io.rename(file, "{file}.old")
-    :duplicate => io.save("{file}~", bytes)
+    :duplicate => io.save("{file}~", text)
     :make_a_link => {
       io.rename(file, "store/generations/000001/moved")
       file_details.make_symlink("/here/store/generations/000001/moved", file)
@@ -519,7 +510,7 @@ fn Mishap.befall(self, file: Path) {
       io.remove(file)
       io.make_folders(file)
     }
-    :save_again => io.save(file, bytes)
+    :save_again => io.save(file, text)
     :touch => {
       other = io.stat("b/fleet.csv")?.modified else panic("it exists")
       file_details.set_times(file, other, other)
@@ -527,6 +518,12 @@ fn Mishap.befall(self, file: Path) {
     :chmod => file_details.chmod(file, 0o400)
     :add_empty_folder => io.make_folders("{file}.d/empty")
   }
+}
+
+// A generation's files are read-only, which doesn't stop their owner.
+fn Mishap.befall_published(self, file: Path) {
+  file_details.chmod(file, 0o644)
+  @befall(file)
 }
 
 // Returns the bytes of each file below a folder, and none for each link.
@@ -544,7 +541,9 @@ test "a rollback gives readers the files that were published, or names each that
     (first, second) = each(("fleet.csv", "blank"), ("sailings/back.csv", "notices/fog, \"thick\""))
     mishaps = [(first, each(Mishap.all)), (second, each(Mishap.all))]
     main_host().run_function(() => {
-      for (name, mishap) in mishaps { mishap.befall(target.inside(name) else panic("it's inside")) }
+      for (name, mishap) in mishaps {
+        mishap.befall_published(target.inside(name) else panic("it's inside"))
+      }
     })
 
     (published, found) = (files_in("a"), files_in(target))
@@ -1138,6 +1137,7 @@ test "changes doesn't wait for the run whose turn it is" with scenarios {
   })
 }
 
+// What may happen to a generation, and what's said of it if that's 000001.
 table Damage     | problem: Str {
   lose_a_route   | "sailings/back.csv is missing"
   lose_the_fleet | "fleet.csv is missing"
@@ -1146,12 +1146,12 @@ table Damage     | problem: Str {
   lose_it_all    | "the folder store/generations/000001 is missing"
 }
 
-fn Damage.befall_first_generation(self) {
-  live: Path = "store/generations/000001"
+fn Damage.befall_live(self) {
+  live: Path = "store/generations/{live_name("store") else panic("something is live")}"
   main_host().run_function(() => match self {
     :lose_a_route => io.remove("{live}/sailings/back.csv")
     :lose_the_fleet => io.remove("{live}/fleet.csv")
-    :alter_a_route => Mishap.lengthen.befall("{live}/sailings/back.csv")
+    :alter_a_route => Mishap.lengthen.befall_published("{live}/sailings/back.csv")
     :add_a_link => file_details.make_symlink("fleet.csv", "{live}/link")
     :lose_it_all => io.remove_tree(live)
   })
@@ -1172,7 +1172,7 @@ test "a live timetable whose files differ from its record is only repaired or re
   with_drops(() => {
     publish_each(["a"])
     damage = each(Damage.all)
-    damage.befall_first_generation()
+    damage.befall_live()
     expect run_command("changes store {each("a", "b")}") == damage_report(damage.problem)
     before = tree_in("store")
     expect run_command("publish store b --approved ok") == damage_report(damage.problem)
@@ -1208,13 +1208,13 @@ test "a live timetable with no checksums is compared as it stands, if it's sound
       expect run_command("rollback store").exit_code == 0
     }
 
-    Damage.lose_a_route.befall_first_generation()
+    Damage.lose_a_route.befall_live()
     expect run_command("changes store a").stdout.lines() == [
       "added M1, Brae to Aith: 2027-03-02 07:00-08:00, a",
       "0 cancelled, 0 changed, 1 added, 1 unchanged",
     ]
 
-    Damage.lose_the_fleet.befall_first_generation()
+    Damage.lose_the_fleet.befall_live()
     expect run_command(each("changes store a", "publish store a"))
       == damage_report("there is no fleet.csv")
   })
@@ -1450,11 +1450,11 @@ test "clutter may come, go or change at any step of a publish" with scenarios {
     expected = tree_in("b")
     littered: List<Path> = ["b/.DS_Store", "b/sailings/out.csv~", "b/sailings/.old/out.csv"]
     for file in littered { write_file(file.display(), "Expect delays.") }
-    change = each(Change.lengthen, Change.replace, Change.remove)
+    mishap: Mishap = each(:lengthen, :replace, :remove)
     outcome = interrupt("publish store b", () => {
       wait(1s)  // So the folder's time moves.
       main_host().run_function(() => {
-        for file in littered { change.make(file) }
+        for file in littered { mishap.befall(file) }
         io.remove_tree("b/sailings/.old")
         io.save("b/sailings/~$out.csv", "scheduler")
       })
@@ -1607,7 +1607,7 @@ test "damage is still noticed in a live folder that was away during a cleanup" w
     move("store/generations/000001", "away")
     expect run_command("cleanup store") == CommandResult {}
     move("away", "store/generations/000001")
-    Damage.lose_a_route.befall_first_generation()
+    Damage.lose_a_route.befall_live()
 
     problem = Damage.lose_a_route.problem
     expect run_command("publish store store/current") == damage_report(problem)
@@ -1657,16 +1657,13 @@ fn publish_as_earlier(top: Path, drop: Path) {
   relink(top, name)
 }
 
-type Event =
-  | run(Step)
-  | killed_publish
-  | earlier_publish
-  | take_a_name
-  | lose_a_route
-  | lose_the_folder
+// Damage that can happen again, or to a folder that has gone.
+type Loss = Damage where it is :lose_a_route | :lose_it_all
+
+// What may happen to a store.
+type Event = run(Step) | killed_publish | earlier_publish | take_a_name | damage(Loss)
 
 fn Event.befall_store(self) {
-  live: Path = "store/generations/{live_name("store") else panic("something is live")}"
   match self {
     :run(step) => _ = run_command(step.arguments.replace("STORE", "store"))
     :killed_publish => kill_before_naming()
@@ -1676,8 +1673,7 @@ fn Event.befall_store(self) {
       name = own_names.first_where(name => not taken.has(name)) else return
       write_file("store/generations/{name}/notes.txt", "mine")
     }
-    :lose_a_route => main_host().run_function(() => io.remove("{live}/sailings/back.csv"))
-    :lose_the_folder => delete(live)
+    :damage(loss) => loss.befall_live()
   }
 }
 
@@ -1801,7 +1797,7 @@ test "an earlier ferry's 000001 is cleaned up in its turn, even after a killed p
 test "a stray .old- name doesn't hide damage, before a cleanup or after it" with scenarios {
   with_drops(() => {
     publish_each(["a"])
-    Damage.lose_a_route.befall_first_generation()
+    Damage.lose_a_route.befall_live()
     make_folders("empty")
     make_link("/here/a", "link")
 
