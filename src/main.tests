@@ -1645,14 +1645,18 @@ fn relink(top: Path, name: Str) {
   })
 }
 
-// Publishes as ferry did before there were records. It took every number for a generation's.
+// Publishes as ferry did before there were records. It took every number for a generation's, and
+// published nothing if there was none left.
 fn publish_as_earlier(top: Path, drop: Path) {
   make_folders("{top}/generations")
-  var taken = names_in("{top}/generations")
-  if live_name(top) is some(live) { taken.push(live) }
-  numbers = taken.filter_map(name => generations.parse(name)?.number)
-  own = ((numbers.max() else 0) + 1).zero_pad(6)
-  name = if live_name(top) is some(live) { "{own}-after-{live[..6]}" } else { own }
+  previous = generations.parse(live_name(top) else "")?.number
+  var highest: Int = previous else 0
+  for taken in names_in("{top}/generations") {
+    highest = max(highest, generations.parse(taken)?.number else 0)
+  }
+
+  own = (highest.checked_add(1) else return).zero_pad(6)
+  name = if previous is some(number) { "{own}-after-{number.zero_pad(6)}" } else { own }
   copy_drop(drop, "{top}/generations/{name}")
   relink(top, name)
 }
@@ -1692,13 +1696,11 @@ fn verdicts(top: Path) -> List<CommandResult> {
   answers
 }
 
-test "cleanup changes neither whose folders are whose, nor what's damaged" (events: List<Event>)
-    with scenarios {
-  set_time_limit(120s)
+fn expect_cleanup_changes_no_verdict(events: [Event]) {
   with_drops(() => {
     if each(false, true) { write_file("store/generations/000001/notes.txt", "mine") }
     publish_each(["a"])
-    for event in events.first_items(8) { event.befall_store() }
+    for event in events { event.befall_store() }
     before = (schedulers_folders(), verdicts("store"))
 
     live = live_name("store") else panic("something is live")
@@ -1708,6 +1710,18 @@ test "cleanup changes neither whose folders are whose, nor what's damaged" (even
     if is_away { move("away", "store/generations/{live}") }
     expect (schedulers_folders(), verdicts("store")) == before
   })
+}
+
+test "cleanup changes neither whose folders are whose, nor what's damaged" (events: List<Event>)
+    with scenarios {
+  set_time_limit(120s)
+  expect_cleanup_changes_no_verdict(events.first_items(8))
+}
+
+test "cleanup changes no verdict after an earlier ferry has met the scheduler's highest numbers"
+    with scenarios {
+  taking = List.filled(each(4, 5, 6), Event.take_a_name)
+  expect_cleanup_changes_no_verdict(taking + [:earlier_publish, :earlier_publish])
 }
 
 // Leaves what a publish of b does if it's killed between saving its record and naming its copy.
