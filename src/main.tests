@@ -5,31 +5,35 @@ import io
 import json
 import sim
 import tasks
-import ./generations
-import ./records
 import server/scenarios {
   CommandResult, check_concurrent, main_host, power_loss, read_file, read_file_bytes, remove_file,
   run_command, start_command, wait, write_file,
 }
+import ./generations
+import ./records
+import ./scenarios/helpers/answers {
+  boat_change, clash, damage_report, lacks_approval, refusal, rejection, two_changed,
+}
+import ./scenarios/helpers/disk {
+  copy_drop, delete, exists, files_in, make_folders, make_link, move, names_in, tree_in,
+}
+import ./scenarios/helpers/stores {
+  is_live, kill_before_naming, live_name, publish_as_earlier, publish_each, relink, remove_records,
+  replace_and_clean_up, timetable_in, with_records, write_older_store,
+}
 
-const header = "sailing,boat,date,from,departs,to,arrives\n"
+pub const header = "sailing,boat,date,from,departs,to,arrives\n"
 
 // Writes a sound timetable whose files all differ from those of any other name.
-fn write_drop(name: Str) {
+pub fn write_drop(name: Str) {
   write_file("{name}/fleet.csv", "boat,starts_at\n{name},Aith\n")
   write_file("{name}/sailings/out.csv", "{header}N1,{name},2027-03-01,Aith,23:30,Brae,00:40+1\n")
   write_file("{name}/sailings/back.csv", "{header}M1,{name},2027-03-02,Brae,07:00,Aith,08:00\n")
 }
 
-// The lines for a change from one of those timetables to another.
-fn boat_change(was: Str, now: Str) -> Text {
-  "changed N1, Aith to Brae: 2027-03-01 23:30-00:40+1, {was}; now 23:30-00:40+1, {now}\n"
-    + "changed M1, Brae to Aith: 2027-03-02 07:00-08:00, {was}; now 07:00-08:00, {now}\n"
-}
-
 // Runs a test's commands on a machine that has the timetables a to e, and one called bad. The file
 // ok approves a change from any of a to e to any other.
-fn with_drops(scene: fn()) {
+pub fn with_drops(scene: fn()) {
   scenarios.run(main, autostart: false, () => {
     names = ["a", "b", "c", "d", "e", "bad"]
     for name in names { write_drop(name) }
@@ -38,12 +42,6 @@ fn with_drops(scene: fn()) {
     scene()
   })
 }
-
-fn rejection(problem: Str) -> CommandResult {
-  CommandResult { exit_code: 1, stderr: "ferry: {problem}\nferry: the timetable was turned away\n" }
-}
-
-const clash = "bad is in two places at once: N1 (Aith to Brae, 2027-03-01 23:30-00:40+1, at sailings/out.csv:2) and M1 (Brae to Aith, 2027-03-02 00:30-01:30, at sailings/back.csv:2)"
 
 test "check accepts a sound timetable, and names the sailings of a bad one" with scenarios {
   with_drops(() => {
@@ -85,31 +83,6 @@ test "a name can't forge a line of output" with scenarios {
     expect run_command("check a") == rejection("fleet.csv:4: x\u{fffd}y is listed twice")
   })
 }
-
-fn publish_each(names: [Str]) {
-  for name in names {
-    expect run_command("publish store {name} --approve-all").exit_code == 0
-  }
-}
-
-fn names_in(folder: Path) -> List<Text> { main_host().run_function(() => io.list_names(folder)) }
-
-// The names on the shelf of a store that has these generations, and nothing that's left over.
-fn with_records(names: [Text]) -> List<Text> { names.map(name => ".record-{name}") + names }
-
-fn timetable_in(folder: Path) -> Text {
-  main_host().run_function(() => {
-    files: List<Path> = [
-      "{folder}/fleet.csv",
-      "{folder}/sailings/out.csv",
-      "{folder}/sailings/back.csv",
-    ]
-    files.map(file => io.read_text(file)).join("")
-  })
-}
-
-// Whether the link leads to the whole of this timetable.
-fn is_live(drop: Path) -> Bool { timetable_in("store/current") == timetable_in(drop) }
 
 test "publish makes a copy live, and leaves the last generation as it was" with scenarios {
   with_drops(() => {
@@ -286,21 +259,6 @@ test "a rewrite that keeps each file's size and time doesn't go live in part" wi
   })
 }
 
-// Only a plain file has bytes.
-data Found { name: Text, is_folder: Bool, bytes: List<u8>? }
-
-// Returns all that's below a folder.
-fn tree_in(folder: Path) -> List<Found> {
-  main_host().run_function(() => {
-    entries = io.walk(folder, _ => true)
-    entries.map(entry => Found {
-      name: entry.name,
-      is_folder: entry.stat.kind is :folder,
-      bytes: if entry.stat.kind is :file { io.read(entry.path) } else { none },
-    })
-  })
-}
-
 test "however a drop changes, what goes live is all that it had at one moment" with scenarios {
   set_time_limit(120s)
   with_drops(() => {
@@ -321,10 +279,6 @@ test "however a drop changes, what goes live is all that it had at one moment" w
       expect names_in("store") == ["generations"] and names_in("store/generations") == []
     }
   })
-}
-
-fn refusal(reason: Str) -> CommandResult {
-  CommandResult { exit_code: 1, stderr: "ferry: {reason}\n" }
 }
 
 const nested = "the store can't be inside a published timetable"
@@ -445,13 +399,6 @@ test "a generation that has lost its record doesn't pass for an older one" with 
   })
 }
 
-// Leaves a store as it would be if it had been written before there were records.
-fn remove_records() {
-  for name in names_in("store/generations") {
-    if name.starts_with(".record") { remove_file("store/generations/{name}") }
-  }
-}
-
 test "a generation from before there were records is judged by the rules alone" with scenarios {
   with_drops(() => {
     publish_each(["a", "b", "c"])
@@ -524,11 +471,6 @@ fn Mishap.befall(self, file: Path) {
 fn Mishap.befall_published(self, file: Path) {
   file_details.chmod(file, 0o644)
   @befall(file)
-}
-
-// Returns the bytes of each file below a folder, and none for each link.
-fn files_in(folder: Path) -> Map<Text, List<u8>?> {
-  Map.of(tree_in(folder).filter(found => not found.is_folder), found => (found.name, found.bytes))
 }
 
 test "a rollback gives readers the files that were published, or names each that differs"
@@ -714,13 +656,6 @@ test "a first publish passes over a name that's taken, even after one was interr
   })
 }
 
-// Makes a store as it was before there were records. The last of these folders is the live one.
-fn write_older_store(names: [Str]) {
-  for name in names { write_drop("store/generations/{name}") }
-  relink("store", names[names.size - 1])
-  main_host().run_function(() => io.sync_tree("."))
-}
-
 test "an older store keeps its generations and the scheduler's folders, whatever interrupts it"
     with scenarios {
   with_drops(() => {
@@ -810,7 +745,7 @@ test "a swap replaces a file that has the new link's name" with scenarios {
 test "cleanup removes nothing if the link has gone" with scenarios {
   with_drops(() => {
     publish_each(["a", "b"])
-    main_host().run_function(() => io.remove("store/current"))
+    delete("store/current")
     expect run_command("cleanup store") == refusal("nothing has been published in store")
     expect names_in("store/generations") == with_records(["000001", "000002-after-000001"])
   })
@@ -996,11 +931,6 @@ fn expect_pinned(running: scenarios.HostProcess, path: Str) {
   expect running.wait_for_exit(1h) == 0
 }
 
-fn replace_and_clean_up() {
-  publish_each(["b", "c", "d"])
-  expect run_command("cleanup store").exit_code == 0
-}
-
 test "a reader that's overtaken at any step still gets a whole timetable" with scenarios {
   with_drops(() => {
     Exec.register("sign", hour_long)
@@ -1097,8 +1027,6 @@ test "two commands at once act as if one ran after the other" (
   })
 }
 
-const two_changed = "0 cancelled, 2 changed, 0 added, 0 unchanged\n"
-
 test "changes lists the differences and their counts, and writes nothing" with scenarios {
   with_drops(() => {
     publish_each(["a"])
@@ -1155,16 +1083,6 @@ fn Damage.befall_live(self) {
     :add_a_link => file_details.make_symlink("fleet.csv", "{live}/link")
     :lose_it_all => io.remove_tree(live)
   })
-}
-
-fn damage_report(problem: Str) -> CommandResult {
-  refusal(
-    [
-      "in the live timetable, {problem}",
-      "the live timetable, 000001, is damaged and can't be compared",
-      "to replace it without a comparison, publish with --approve-all",
-    ].join("\nferry: ")
-  )
 }
 
 test "a live timetable whose files differ from its record is only repaired or replaced"
@@ -1252,14 +1170,6 @@ test "--from needs a real date, and the whole folder is still judged" with scena
       expect outcome.exit_code == 2 and outcome.stdout == "" and outcome.stderr.contains("--from")
     }
   })
-}
-
-fn lacks_approval(lines: Str) -> CommandResult {
-  advice = """
-    ferry: nothing was published, since each line above needs approval
-    ferry: add them to a file and give it with --approved FILE, or use --approve-all
-    """
-  CommandResult { exit_code: 1, stderr: "{lines}{advice}\n" }
 }
 
 test "a publish gives just the lines that lack approval, and leaves no trace" with scenarios {
@@ -1573,24 +1483,6 @@ test "nothing below a generation's sailings/ escapes the check, even clutter" wi
   })
 }
 
-fn delete(folder: Path) { main_host().run_function(() => io.remove_tree(folder)) }
-
-fn move(from: Path, to: Path) { main_host().run_function(() => io.rename(from, to)) }
-
-fn exists(path: Path) -> Bool { main_host().run_function(() => io.exists(path)) }
-
-fn make_folders(path: Path) { main_host().run_function(() => io.make_folders(path)) }
-
-fn make_link(target: Path, link: Path) {
-  main_host().run_function(() => file_details.make_symlink(target, link))
-}
-
-fn copy_drop(from: Path, to: Str) {
-  for file, bytes in files_in(from) {
-    write_file("{to}/{file}", bytes else panic("it's a plain file"))
-  }
-}
-
 test "a cleanup while the live folder is missing spares the scheduler's 000001" with scenarios {
   with_drops(() => {
     write_file("store/generations/000001/notes.txt", "mine")
@@ -1628,37 +1520,6 @@ test "a live folder that has gone can still be repaired after a cleanup" with sc
     expect run_command("cleanup store") == CommandResult {}
     expect names_in("store/generations") == with_records(["000002-after-000001"])
   })
-}
-
-fn live_name(top: Path) -> Text? {
-  if not exists("{top}/current") { return none }
-  target = main_host().run_function(() => file_details.link_target("{top}/current"))
-  target.utf8_lossy().trim_prefix("generations/")
-}
-
-// Makes a generation live by hand.
-fn relink(top: Path, name: Str) {
-  main_host().run_function(() => {
-    io.remove("{top}/current")
-    file_details.make_symlink_below(io.Folder.open_to_edit(top), "current", "generations/{name}")
-    io.sync_tree(top)
-  })
-}
-
-// Publishes as ferry did before there were records. It took every number for a generation's, and
-// published nothing if there was none left.
-fn publish_as_earlier(top: Path, drop: Path) {
-  make_folders("{top}/generations")
-  previous = generations.parse(live_name(top) else "")?.number
-  var highest: Int = previous else 0
-  for taken in names_in("{top}/generations") {
-    highest = max(highest, generations.parse(taken)?.number else 0)
-  }
-
-  own = (highest.checked_add(1) else return).zero_pad(6)
-  name = if previous is some(number) { "{own}-after-{number.zero_pad(6)}" } else { own }
-  copy_drop(drop, "{top}/generations/{name}")
-  relink(top, name)
 }
 
 // Damage that can happen again, or to a folder that has gone.
@@ -1722,19 +1583,6 @@ test "cleanup changes no verdict after an earlier ferry has met the scheduler's 
     with scenarios {
   taking = List.filled(each(4, 5, 6), Event.take_a_name)
   expect_cleanup_changes_no_verdict(taking + [:earlier_publish, :earlier_publish])
-}
-
-// Leaves what a publish of b does if it's killed between saving its record and naming its copy.
-fn kill_before_naming() {
-  was_live = live_name("store")
-  publish_each(["b"])
-  name = live_name("store") else panic("something is live")
-  move("store/generations/{name}", "store/generations/.old-{name}")
-  if was_live is some(live) {
-    relink("store", live)
-  } else {
-    main_host().run_function(() => io.remove("store/current"))
-  }
 }
 
 test "a killed publish's record isn't taken for that of an earlier ferry's generation"
