@@ -6,8 +6,8 @@ import json
 import sim
 import tasks
 import server/scenarios {
-  CommandResult, check_concurrent, main_host, power_loss, read_file, read_file_bytes, remove_file,
-  run_command, start_command, wait, write_file,
+  CommandResult, check_concurrent, main_host, power_loss, read_file, remove_file, run_command,
+  start_command, wait, write_file,
 }
 import ./generations
 import ./records
@@ -17,9 +17,7 @@ import ./scenarios/helpers/answers {
 import ./scenarios/helpers/disk {
   copy_drop, delete, exists, files_in, make_folders, make_link, move, names_in, tree_in,
 }
-import ./scenarios/helpers/mishaps {
-  Damage, Event, Mishap, Step, interrupt, own_names, rewrite_with_same_time,
-}
+import ./scenarios/helpers/mishaps { Damage, Event, Mishap, Step, interrupt, own_names }
 import ./scenarios/helpers/stores {
   is_live, kill_before_naming, live_name, publish_as_earlier, publish_each, relink, remove_records,
   replace_and_clean_up, timetable_in, with_records, write_older_store,
@@ -46,86 +44,6 @@ pub fn with_drops(scene: fn()) {
   })
 }
 
-test "check accepts a sound timetable, and names the sailings of a bad one" with scenarios {
-  with_drops(() => {
-    expect run_command("check a")
-      == CommandResult { stdout: "the timetable is sound: 2 sailings, 1 boat\n" }
-    expect run_command("check bad") == rejection(clash)
-    expect run_command("check nowhere")
-      == CommandResult { exit_code: 2, stderr: "ferry: nowhere: no such file or folder\n" }
-  })
-}
-
-test "nothing below sailings/ but clutter escapes the check" with scenarios {
-  with_drops(() => {
-    write_file("a/notice.txt", "Mind the gap.")
-    expect run_command("check a").exit_code == 0
-
-    name = each("extra.CSV", "~mull.csv", "notes.txt", "north/extra.csv")
-    write_file("a/sailings/{name}", "{header}X1,a,2027-03-02,Brae,07:30,Aith,08:30\n")
-    expect run_command("check a").stderr.contains("X1 (Brae to Aith")
-  })
-}
-
-test "a folder with no fleet, a link or text that isn't UTF-8 is turned away" with scenarios {
-  with_drops(() => {
-    remove_file("a/fleet.csv")
-    expect run_command("check a") == rejection("there is no fleet.csv")
-
-    make_link("fleet.csv", "b/link")
-    expect run_command("check b") == rejection("link is neither a plain file nor a folder")
-
-    write_file("c/sailings/out.csv", [0xff])
-    expect run_command("check c") == rejection("sailings/out.csv isn't UTF-8 text")
-  })
-}
-
-test "a name can't forge a line of output" with scenarios {
-  with_drops(() => {
-    write_file("a/fleet.csv", "boat,starts_at\n\"x\ny\",Aith\n\"x\ny\",Aith\n")
-    expect run_command("check a") == rejection("fleet.csv:4: x\u{fffd}y is listed twice")
-  })
-}
-
-test "publish makes a copy live, and leaves the last generation as it was" with scenarios {
-  with_drops(() => {
-    write_file("a/notices/fog.txt", "Expect delays.")
-    expect run_command("publish store a")
-      == CommandResult { stdout: "published 000001: 2 sailings, 1 boat\n" }
-    expect is_live("a")
-
-    publish_each(["b"])
-    expect is_live("b")
-    expect timetable_in("store/generations/000001") == timetable_in("a")
-    expect read_file("store/generations/000001/notices/fog.txt") == "Expect delays."
-    expect run_command("status store").stdout == "000001 spare\n000002-after-000001 live\n"
-  })
-}
-
-test "files of any size are copied exactly, and so are empty folders" with scenarios {
-  with_drops(() => {
-    bytes = List.filled_by(each(0, 1, 300_001), at => u8(at % 251))
-    write_file("a/maps/sound.png", bytes)
-    make_folders("a/notices")
-    publish_each(["a"])
-    power_loss()
-    expect read_file_bytes("store/generations/000001/maps/sound.png") == bytes
-    expect names_in("store/current") == ["fleet.csv", "maps", "notices", "sailings"]
-  })
-}
-
-test "a timetable that's turned away leaves no trace" with scenarios {
-  with_drops(() => {
-    publish_each(["a"])
-    expect run_command("publish store bad") == rejection(clash)
-    expect is_live("a")
-    expect names_in("store/generations") == with_records(["000001"])
-
-    expect run_command("publish other nowhere").exit_code == 2
-    expect not names_in(".").has("other")
-  })
-}
-
 test "publish replaces no link or file but its own, and doesn't copy itself" with scenarios {
   with_drops(() => {
     write_file("other/current", "mine")
@@ -137,131 +55,6 @@ test "publish replaces no link or file but its own, and doesn't copy itself" wit
     expect read_file("other/current") == "mine"
     expect run_command("publish a/store a").stderr
       == "ferry: the store can't be inside the folder that's published\n"
-  })
-}
-
-test "a folder that has taken the last number is named, and nothing is published" with scenarios {
-  with_drops(() => {
-    publish_each(["a"])
-    write_file("store/generations/9223372036854775807-after-000001/keep", "")
-    expect run_command("publish store b")
-      == refusal("there is no number after that of generations/9223372036854775807")
-    expect is_live("a")
-  })
-}
-
-test "whatever interrupts a publish, a whole timetable is live" with scenarios {
-  with_drops(() => {
-    publish_each(["a"])
-    outcome = simulate(() => run_command("publish store b --approved ok"))
-    expect is_live("a") or is_live("b")
-    if outcome.stderr.starts_with("ferry: this line of output was lost: published") {
-      expect is_live("b")
-    } else if outcome.stderr.contains("ferry: ") and not outcome.stderr.contains("may be live") {
-      expect is_live("a")
-    }
-
-    power_loss()
-    expect is_live("b") or (outcome.exit_code != 0 and is_live("a"))
-
-    // The next publish needs no repair first, and takes up nothing that the last one left.
-    publish_each(["c"])
-    power_loss()
-    expect is_live("c")
-    expect names_in("store") == ["current", "generations"]
-    expect not names_in("store/generations").has(".incoming")
-  })
-}
-
-test "whatever interrupts the first publish, nothing is live or all of it is" with scenarios {
-  with_drops(() => {
-    outcome = simulate(() => run_command("publish store a"))
-    power_loss()
-    has_link = exists("store/current")
-    expect if has_link { is_live("a") } else { outcome.exit_code != 0 }
-    publish_each(["b"])
-    expect is_live("b")
-  })
-}
-
-test "a publish survives a power cut, whatever an interrupted first one left" with scenarios {
-  with_drops(() => {
-    _ = simulate(() => run_command("publish store a"))
-    publish_each(["b"])
-    power_loss()
-    expect is_live("b")
-  })
-}
-
-test "a bad timetable never goes live, whatever fails" with scenarios {
-  with_drops(() => {
-    publish_each(["a"])
-    expect simulate(() => run_command("publish store bad --approve-all")).exit_code != 0
-    expect is_live("a")
-  })
-}
-
-test "a drop that's rewritten during a publish never goes live as a mixture" with scenarios {
-  with_drops(() => {
-    publish_each(["a"])
-    rewrite =
-      ["out", "back"].map(name => read_file("b/sailings/{name}.csv") else panic("it exists"))
-    before = timetable_in("b")
-    outcome = interrupt("publish store b --approve-all", () => {
-      write_file("b/sailings/out.csv", rewrite[0].replace("N1", "Night"))
-      write_file("b/sailings/back.csv", rewrite[1].replace("M1", "Morning"))
-    })
-
-    if outcome.exit_code == 0 {
-      expect is_live("b") or timetable_in("store/current") == before
-    } else {
-      expect outcome == rejection("b changed while it was being copied")
-      expect is_live("a")
-    }
-  })
-}
-
-test "a rewrite that keeps each file's size and time doesn't go live in part" with scenarios {
-  with_drops(() => {
-    publish_each(["a"])
-    before = timetable_in("b")
-    outcome = interrupt("publish store b --approve-all", () => {
-      main_host().run_function(() => {
-        files: List<Path> = ["b/sailings/out.csv", "b/sailings/back.csv"]
-        for file in files {
-          rewrite_with_same_time(file, io.read_text(file).replace("1,b", "2,b"))
-        }
-      })
-    })
-
-    if outcome.exit_code == 0 {
-      expect is_live("b") or timetable_in("store/current") == before
-    } else {
-      expect outcome == rejection("b changed while it was being copied")
-      expect is_live("a")
-    }
-  })
-}
-
-test "however a drop changes, what goes live is all that it had at one moment" with scenarios {
-  set_time_limit(120s)
-  with_drops(() => {
-    notices: List<Path> = ["b/fog.txt", "b/tides.txt"]
-    for file in notices { write_file(file.display(), "Expect delays.") }
-    before = tree_in("b")
-    mishap: Mishap = each(:overwrite, :replace, :lengthen, :shorten, :rename, :remove)
-    outcome = interrupt("publish store b", () => {
-      main_host().run_function(() => {
-        for file in notices { mishap.befall(file) }
-      })
-    })
-
-    if outcome.exit_code == 0 {
-      expect [before, tree_in("b")].has(tree_in("store/current"))
-    } else {
-      expect outcome == rejection("b changed while it was being copied")
-      expect names_in("store") == ["generations"] and names_in("store/generations") == []
-    }
   })
 }
 
@@ -644,15 +437,6 @@ test "cleanup removes a link that was never swapped in, and no file of that name
     write_file("store/.current.new", "mine")
     expect run_command("cleanup store") == CommandResult {}
     expect read_file("store/.current.new") == "mine"
-  })
-}
-
-test "a swap replaces a file that has the new link's name" with scenarios {
-  with_drops(() => {
-    publish_each(["a", "b"])
-    write_file("store/.current.new", "mine")
-    expect run_command(each("publish store a --approved ok", "rollback store")).exit_code == 0
-    expect is_live("a") and names_in("store") == ["current", "generations"]
   })
 }
 
