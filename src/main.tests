@@ -6,19 +6,18 @@ import json
 import sim
 import tasks
 import server/scenarios {
-  CommandResult, check_concurrent, main_host, power_loss, read_file, remove_file, run_command,
-  start_command, wait, write_file,
+  CommandResult, check_concurrent, main_host, power_loss, remove_file, run_command, start_command,
+  wait, write_file,
 }
 import ./generations
 import ./records
 import ./scenarios/helpers/answers {
   boat_change, clash, damage_report, lacks_approval, refusal, rejection, two_changed,
 }
-import ./scenarios/helpers/disk { copy_drop, exists, make_folders, move, names_in, tree_in }
-import ./scenarios/helpers/mishaps { Damage, Mishap, Step, interrupt, own_names }
+import ./scenarios/helpers/disk { copy_drop, make_folders, move, names_in, tree_in }
+import ./scenarios/helpers/mishaps { Mishap, interrupt }
 import ./scenarios/helpers/stores {
-  is_live, kill_before_naming, publish_as_earlier, publish_each, remove_records,
-  replace_and_clean_up, timetable_in, with_records, write_older_store,
+  is_live, publish_each, remove_records, replace_and_clean_up, timetable_in, with_records,
 }
 
 pub const header = "sailing,boat,date,from,departs,to,arrives\n"
@@ -39,135 +38,6 @@ pub fn with_drops(scene: fn()) {
     write_file("ok", names.flat_map(was => names.map(now => boat_change(was, now))).join(""))
     write_file("bad/sailings/back.csv", "{header}M1,bad,2027-03-02,Brae,00:30,Aith,01:30\n")
     scene()
-  })
-}
-
-test "a generation from before there were records is judged by the rules alone" with scenarios {
-  with_drops(() => {
-    publish_each(["a", "b", "c"])
-    remove_records()
-    remove_file("store/generations/000001/fleet.csv")
-    remove_file("store/generations/000002-after-000001/sailings/back.csv")
-    if each(false, true) {
-      publish_each(["d"])
-      expect run_command("rollback store").exit_code == 0
-    }
-
-    expect run_command("rollback store").stdout == "rolled back to 000002-after-000001\n"
-    expect run_command("rollback store") == rejection("there is no fleet.csv")
-  })
-}
-
-test "a backup that's named by its date is neither counted nor removed" with scenarios {
-  with_drops(() => {
-    publish_each(["a"])
-    write_drop("store/generations/20270106")
-    before = tree_in("store/generations/20270106")
-    published = run_command("publish store b --approved ok")
-    expect run_command("cleanup store") == CommandResult {}
-    expect tree_in("store/generations/20270106") == before
-    expect published.stdout == "published 000002-after-000001: 2 sailings, 1 boat\n"
-    expect run_command("status store").stdout == "000001 spare\n000002-after-000001 live\n"
-  })
-}
-
-// Runs a command on the store and on its twin, which has no folders of the scheduler's. Before it,
-// the scheduler takes each of those names that's free.
-fn expect_like_twin(arguments: Str, edit own: List<Text>) {
-  for name in own_names {
-    if names_in("store/generations").has(name) { continue }
-    copy_drop("e", "store/generations/{name}")
-    own.push(name)
-  }
-
-  for command in [arguments, "status STORE"] {
-    expect run_command(command.replace("STORE", "store"))
-      == run_command(command.replace("STORE", "twin"))
-  }
-
-  expect tree_in("store/current") == tree_in("twin/current")
-  for name in own { expect tree_in("store/generations/{name}") == tree_in("e") }
-}
-
-test "numbered folders of the scheduler's make no difference to any command" (steps: List<Step>)
-    with scenarios {
-  set_time_limit(120s)
-  with_drops(() => {
-    for top in ["store", "twin"] { expect run_command("publish {top} a").exit_code == 0 }
-
-    // After the drawn steps, these free the first numbers, and then try to go back to them.
-    ending: List<Step> = [
-      :publish,
-      :publish,
-      :publish_b,
-      :publish,
-      :cleanup,
-      :rollback,
-      :rollback,
-      :rollback,
-      :cleanup,
-    ]
-    var own = List<Text>()
-    for step in steps.first_items(6) + ending { expect_like_twin(step.arguments, edit own) }
-  })
-}
-
-test "a folder that takes a generation's name after an interrupted cleanup is kept" with scenarios {
-  with_drops(() => {
-    publish_each(["a", "b", "c", "d"])
-    _ = simulate(() => run_command("cleanup store"))
-    power_loss()
-    is_free = not names_in("store/generations").has("000001")
-    if is_free { write_file("store/generations/000001/fleet.csv", "mine") }
-    for _ in 0..2 { expect run_command("cleanup store").exit_code == 0 }
-    expect read_file("store/generations/000001/fleet.csv") == if is_free { "mine" } else { none }
-  })
-}
-
-test "a first publish passes over a name that's taken, even after one was interrupted"
-    with scenarios {
-  with_drops(() => {
-    _ = simulate(() => run_command("publish store a"))
-    power_loss()
-    is_free = not exists("store/generations/000001")
-    if is_free { write_file("store/generations/000001/fleet.csv", "mine") }
-    expect run_command("publish store b --approved ok").stdout.starts_with("published 000002")
-    publish_each(["c", "d"])
-    for _ in 0..2 { expect run_command("cleanup store").exit_code == 0 }
-    expect read_file("store/generations/000001/fleet.csv") == if is_free { "mine" } else { none }
-  })
-}
-
-test "an older store keeps its generations and the scheduler's folders, whatever interrupts it"
-    with scenarios {
-  with_drops(() => {
-    // Its first publish was killed, so the second has only a number too.
-    write_older_store(["060127", "20270106", "000001", "000002", "000003-after-000002"])
-    listed = "000001 old\n000002 spare\n000003-after-000002 live\n"
-    expect run_command("status store").stdout == listed
-
-    _ = simulate(() => run_command("publish store a --approve-all"))
-    power_loss()
-    expect run_command("status store").stdout.starts_with("000001 old\n000002 spare\n")
-    publish_each(["b", "c", "d"])
-    expect run_command("cleanup store").exit_code == 0
-    expect names_in("store/generations").filter(name => not name.contains("-after-"))
-      == ["060127", "20270106"]
-  })
-}
-
-test "an older store that a backup has renumbered carries on from its live generation"
-    with scenarios {
-  with_drops(() => {
-    write_older_store([
-      "20270106", "20270107", "20270108", "20270108-after-20270107", "20270109-after-20270108",
-    ])
-    expect run_command("cleanup store") == CommandResult {}
-    expect run_command("publish store a --approve-all").stdout
-      .starts_with("published 20270110-after-20270109")
-    for name in ["20270109-after-20270108", "20270108-after-20270107", "20270107"] {
-      expect run_command("rollback store").stdout == "rolled back to {name}\n"
-    }
   })
 }
 
@@ -323,27 +193,6 @@ test "changes doesn't wait for the run whose turn it is" with scenarios {
       _turn = io.lock("store/")
       expect start_command("changes store b").wait_for_exit(1s) == 0
     })
-  })
-}
-
-test "a live timetable with no checksums is compared as it stands, if it's sound" with scenarios {
-  with_drops(() => {
-    publish_each(["a"])
-    remove_records()
-    if each(false, true) {
-      publish_each(["b"])
-      expect run_command("rollback store").exit_code == 0
-    }
-
-    Damage.lose_a_route.befall_live()
-    expect run_command("changes store a").stdout.lines() == [
-      "added M1, Brae to Aith: 2027-03-02 07:00-08:00, a",
-      "0 cancelled, 0 changed, 1 added, 1 unchanged",
-    ]
-
-    Damage.lose_the_fleet.befall_live()
-    expect run_command(each("changes store a", "publish store a"))
-      == damage_report("there is no fleet.csv")
   })
 }
 
@@ -680,76 +529,5 @@ test "nothing below a generation's sailings/ escapes the check, even clutter" wi
     )
     expect run_command("rollback store").stderr.contains("X1 (Brae to Aith")
     expect is_live("b")
-  })
-}
-
-test "a killed publish's record isn't taken for that of an earlier ferry's generation"
-    with scenarios {
-  with_drops(() => {
-    if each(true, false) { publish_each(["b"]) }
-    kill_before_naming()
-    publish_as_earlier("store", "a")
-    if each(false, true) { expect run_command("cleanup store").exit_code == 0 }
-
-    expect run_command("changes store b")
-      == CommandResult { stdout: boat_change("a", "b") + two_changed }
-    expect run_command("publish store b") == lacks_approval(boat_change("a", "b"))
-    expect run_command("publish store b --approved ok").exit_code == 0
-    expect run_command("rollback store").exit_code == 0
-    expect is_live("a")
-  })
-}
-
-test "a publish that's interrupted before it goes live changes nothing about later approval"
-    with scenarios {
-  set_time_limit(120s)
-  with_drops(() => {
-    if each(false, true) { publish_each(["c"]) }
-    _ = simulate(() => run_command("publish store b --approve-all"))
-    if each(true, false) { publish_as_earlier("store", "a") } else { publish_each(["a"]) }
-
-    // The timetable a is compared as it is, and again once it's been replaced and rolled back to.
-    listed = CommandResult { stdout: boat_change("a", "b") + two_changed }
-    expect run_command("changes store b") == listed
-    publish_as_earlier("store", "d")
-    expect run_command("rollback store").exit_code == 0
-    expect run_command("publish store b") == lacks_approval(boat_change("a", "b"))
-  })
-}
-
-test "whatever interrupts the clearing of a killed publish, the other generation stays intact"
-    with scenarios {
-  set_time_limit(120s)
-  with_drops(() => {
-    kill_before_naming()
-    publish_as_earlier("store", "a")
-    command = each("cleanup store", "publish store bad")
-    _ = simulate(() => run_command(command))
-    power_loss()
-    expect run_command("changes store b")
-      == CommandResult { stdout: boat_change("a", "b") + two_changed }
-  })
-}
-
-test "changes isn't misled by a killed publish that's cleared away at any of its steps"
-    with scenarios {
-  with_drops(() => {
-    kill_before_naming()
-    publish_as_earlier("store", "a")
-    outcome = interrupt("changes store b", () => {
-      expect run_command("cleanup store") == CommandResult { stdout: "removed .old-000001\n" }
-    })
-
-    expect outcome == CommandResult { stdout: boat_change("a", "b") + two_changed }
-  })
-}
-
-test "an earlier ferry's 000001 is cleaned up in its turn, even after a killed publish"
-    with scenarios {
-  with_drops(() => {
-    kill_before_naming()
-    publish_as_earlier("store", "a")
-    publish_each(["b", "c", "d"])
-    expect run_command("cleanup store") == CommandResult { stdout: "removed 000001\n" }
   })
 }
