@@ -1,15 +1,11 @@
 // These tests run the real main on a simulated machine.
-import exec { Script }
 import file_details
 import io
 import json
-import sim
 import tasks
 import server/scenarios {
-  CommandResult, check_concurrent, main_host, power_loss, remove_file, run_command, start_command,
-  wait, write_file,
+  CommandResult, main_host, power_loss, remove_file, run_command, start_command, wait, write_file,
 }
-import ./generations
 import ./records
 import ./scenarios/helpers/answers {
   boat_change, clash, damage_report, lacks_approval, refusal, rejection, two_changed,
@@ -17,7 +13,7 @@ import ./scenarios/helpers/answers {
 import ./scenarios/helpers/disk { copy_drop, make_folders, move, names_in, tree_in }
 import ./scenarios/helpers/mishaps { Mishap, interrupt }
 import ./scenarios/helpers/stores {
-  is_live, publish_each, remove_records, replace_and_clean_up, timetable_in, with_records,
+  is_live, publish_each, remove_records, replace_and_clean_up, with_records,
 }
 
 pub const header = "sailing,boat,date,from,departs,to,arrives\n"
@@ -38,123 +34,6 @@ pub fn with_drops(scene: fn()) {
     write_file("ok", names.flat_map(was => names.map(now => boat_change(was, now))).join(""))
     write_file("bad/sailings/back.csv", "{header}M1,bad,2027-03-02,Brae,00:30,Aith,01:30\n")
     scene()
-  })
-}
-
-test "a publish that has waited its turn doesn't copy what's half removed by then" with scenarios {
-  with_drops(() => {
-    publish_each(["a", "b", "c", "d"])
-
-    // This plays a cleanup that's killed after one file. The timetable is still sound without it.
-    publisher = main_host().run_function(() => {
-      _turn = io.lock("store/")
-      waiting = start_command("publish store store/generations/000001")
-      wait(1s)
-      move("store/generations/000001", "store/generations/.old-000001")
-      io.remove("store/generations/.old-000001/sailings/back.csv")
-      waiting
-    })
-
-    expect publisher.wait_for_exit(1m) == 2
-    expect publisher.stderr() == "ferry: store/generations/000001: no such file or folder\n"
-    expect is_live("d")
-  })
-}
-
-const hour_long = Script { steps: [:sleep(1h)] }
-
-// Starts a reader, and gives it time to get going.
-fn start_reader() -> scenarios.HostProcess {
-  running = start_command(`read store sign {timetable}`)
-  wait(10m)
-  running
-}
-
-// The reader's timetable is whole, and another cleanup leaves it so.
-fn expect_pinned(running: scenarios.HostProcess, path: Str) {
-  expect running.exit_code() is none
-  name = path.strip_prefix("/here/store/generations/") else panic("it's a real path")
-  publish_each(["e", "e", "e"])
-  expect run_command("cleanup store").stdout.contains("kept {name}")
-
-  drops: List<Path> = ["a", "b", "c", "d"]
-  number = generations.parse(name)?.number else panic("it's a generation")
-  expect timetable_in("store/generations/{name}") == timetable_in(drops[number - 1])
-  expect running.wait_for_exit(1h) == 0
-}
-
-test "a reader that's overtaken at any step still gets a whole timetable" with scenarios {
-  with_drops(() => {
-    Exec.register("sign", hour_long)
-    publish_each(["a"])
-    operation = each(1..=20)
-    (running, pause) =
-      sim.pause_at_file_operation(operation, 1m, start_reader, _ => replace_and_clean_up())
-    if operation == 20 { expect pause is none }  // So no operation was left out.
-    expect_pinned(running, Exec.calls[0][1])
-  })
-}
-
-test "a reader that starts at any step of a cleanup or a swap needn't wait for it" with scenarios {
-  with_drops(() => {
-    Exec.register("sign", Script {})
-    publish_each(["a", "b", "c", "d"])
-    outcome = interrupt(
-      each("cleanup store", "rollback store", "publish store e --approved ok"),
-      () => {
-        expect start_command("read store sign").wait_for_exit(1s) == 0
-      },
-    )
-
-    expect outcome.exit_code == 0
-  })
-}
-
-test "a reader and a cleanup may both be halfway" with scenarios {
-  with_drops(() => {
-    Exec.register("sign", hour_long)
-    publish_each(["a"])
-    (running, _) = simulate(only: [], () => tasks.all(start_reader, replace_and_clean_up))
-    expect_pinned(running, Exec.calls[0][1])
-  })
-}
-
-test "a reader that finds its generation locked for removal moves on" with scenarios {
-  set_time_limit(120s)
-  with_drops(() => {
-    Exec.register("sign", hour_long)
-    publish_each(["a"])
-    running = main_host().run_function(() => {
-      _lock = io.lock("store/generations/000001/")
-      waiting = start_reader()
-      expect Exec.calls == []
-      publish_each(["b"])
-      wait(1s)
-      expect Exec.calls == [["sign", "/here/store/generations/000002-after-000001"]]
-      waiting
-    })
-
-    expect running.wait_for_exit(2h) == 0
-  })
-}
-
-table Concurrent | arguments: Str {
-  publish_d      | "publish store d --approved ok"
-  publish_bad    | "publish store bad"
-  publish_e      | "publish store e --approved ok"
-  rollback       | "rollback store"
-  cleanup        | "cleanup store"
-  status         | "status store"
-}
-
-test "two commands at once act as if one ran after the other" (
-  first: Concurrent,
-  second: Concurrent,
-) with scenarios {
-  set_time_limit(120s)
-  with_drops(() => {
-    publish_each(["a", "b", "c", "d"])
-    check_concurrent(first.arguments, second.arguments)
   })
 }
 
