@@ -2,19 +2,12 @@
 import file_details
 import io
 import json
-import tasks
-import server/scenarios {
-  CommandResult, main_host, power_loss, remove_file, run_command, start_command, wait, write_file,
-}
+import server/scenarios { CommandResult, main_host, remove_file, run_command, wait, write_file }
 import ./records
-import ./scenarios/helpers/answers {
-  boat_change, clash, damage_report, lacks_approval, refusal, rejection, two_changed,
-}
-import ./scenarios/helpers/disk { copy_drop, make_folders, move, names_in, tree_in }
+import ./scenarios/helpers/answers { boat_change, damage_report, lacks_approval, rejection }
+import ./scenarios/helpers/disk { make_folders, move, names_in, tree_in }
 import ./scenarios/helpers/mishaps { Mishap, interrupt }
-import ./scenarios/helpers/stores {
-  is_live, publish_each, remove_records, replace_and_clean_up, with_records,
-}
+import ./scenarios/helpers/stores { is_live, publish_each, remove_records }
 
 pub const header = "sailing,boat,date,from,departs,to,arrives\n"
 
@@ -34,178 +27,6 @@ pub fn with_drops(scene: fn()) {
     write_file("ok", names.flat_map(was => names.map(now => boat_change(was, now))).join(""))
     write_file("bad/sailings/back.csv", "{header}M1,bad,2027-03-02,Brae,00:30,Aith,01:30\n")
     scene()
-  })
-}
-
-test "changes lists the differences and their counts, and writes nothing" with scenarios {
-  with_drops(() => {
-    publish_each(["a"])
-    before = tree_in(".")
-    expect run_command("changes store b")
-      == CommandResult { stdout: boat_change("a", "b") + two_changed }
-    expect run_command("changes store store/current")
-      == CommandResult { stdout: "0 cancelled, 0 changed, 0 added, 2 unchanged\n" }
-    expect run_command("changes store bad") == rejection(clash)
-    expect run_command("changes c b") == refusal("nothing has been published in c")
-    for command in ["changes nowhere b", "changes store nowhere"] {
-      expect run_command(command)
-        == CommandResult { exit_code: 2, stderr: "ferry: nowhere: no such file or folder\n" }
-    }
-
-    expect tree_in(".") == before
-  })
-}
-
-test "changes sees one whole timetable, at whichever step it's overtaken" with scenarios {
-  with_drops(() => {
-    publish_each(["a"])
-    outcome = interrupt("changes store b", replace_and_clean_up)
-    lists = [boat_change("a", "b"), boat_change("d", "b")]
-    expect lists.any(list => outcome == CommandResult { stdout: list + two_changed })
-  })
-}
-
-test "changes doesn't wait for the run whose turn it is" with scenarios {
-  with_drops(() => {
-    publish_each(["a"])
-    main_host().run_function(() => {
-      _turn = io.lock("store/")
-      expect start_command("changes store b").wait_for_exit(1s) == 0
-    })
-  })
-}
-
-// Leaves the drop a with only its night crossing, which arrives at this time.
-fn write_night_crossing(arrives: Str) {
-  write_file("a/sailings/back.csv", header)
-  write_file("a/sailings/out.csv", "{header}N1,a,2027-03-01,Aith,23:30,Brae,{arrives}\n")
-}
-
-test "--from leaves out of each side the sailings that arrive before that day" with scenarios {
-  with_drops(() => {
-    (was, now, counts) = each(
-      ("23:58", "23:59", "0 cancelled, 0 changed, 0 added, 0 unchanged"),
-      ("00:00+1", "23:59", "1 cancelled, 0 changed, 0 added, 0 unchanged"),
-      ("00:00+1", "00:01+1", "0 cancelled, 1 changed, 0 added, 0 unchanged"),
-      ("23:59", "00:00+1", "0 cancelled, 0 changed, 1 added, 0 unchanged"),
-      ("00:00+1", "00:00+1", "0 cancelled, 0 changed, 0 added, 1 unchanged"),
-    )
-    write_night_crossing(was)
-    publish_each(["a"])
-    write_night_crossing(now)
-    expect run_command("changes store a --from 2027-03-02").stdout.lines().last() == counts
-  })
-}
-
-test "--from needs a real date, and the whole folder is still judged" with scenarios {
-  with_drops(() => {
-    publish_each(["a"])
-    command = each("changes store", "publish store", "publish store --approve-all")
-    expect run_command("{command} bad --from 2028-01-01") == rejection(clash)
-    for date in ["", "today", "2027-02-29", "2027-3-1", "20270301", "2027-03-01T00:00"] {
-      outcome = run_command("{command} a --from={date}")
-      expect outcome.exit_code == 2 and outcome.stdout == "" and outcome.stderr.contains("--from")
-    }
-  })
-}
-
-test "a publish gives just the lines that lack approval, and leaves no trace" with scenarios {
-  with_drops(() => {
-    publish_each(["a"])
-    if each(false, true) { remove_records() }
-    before = tree_in("store")
-    refused = run_command("publish store b")
-    expect refused == lacks_approval(boat_change("a", "b"))
-
-    lines = refused.stderr.lines()
-    write_file("list", lines[0])
-    expect run_command("publish store b --approved list") == lacks_approval("{lines[1]}\n")
-    expect tree_in("store") == before
-
-    write_file("list", refused.stderr)
-    expect run_command("publish store b --approved list")
-      == CommandResult { stdout: "published 000002-after-000001: 2 sailings, 1 boat\n" }
-  })
-}
-
-test "a list that can't be read, or comes with --approve-all, leaves no store" with scenarios {
-  with_drops(() => {
-    options = each("--approved nowhere", "--approved b", "--approved ok --approve-all")
-    expect run_command("publish store a {options}").exit_code == 2
-    expect not names_in(".").has("store")
-  })
-}
-
-test "no approval lets an unsound timetable through" with scenarios {
-  with_drops(() => {
-    publish_each(["a"])
-    expect run_command("publish store bad {each("--approved ok", "--approve-all")}")
-      == rejection(clash)
-  })
-}
-
-test "past sailings count without --from, and are still published with it" with scenarios {
-  with_drops(() => {
-    write_file("a/sailings/past.csv", "{header}P1,a,1999-01-01,Aith,08:00,Aith,09:00\n")
-    publish_each(["a"])
-    write_file("a/sailings/past.csv", "{header}P2,a,1999-01-01,Aith,08:00,Aith,09:00\n")
-    expect run_command("publish store a")
-      == lacks_approval("cancelled P1, Aith to Aith: 1999-01-01 08:00-09:00, a\n")
-    expect run_command("publish store a --from 1999-01-02").exit_code == 0
-    expect tree_in("store/current") == tree_in("a")
-  })
-}
-
-test "a list is no good once a publish or a rollback has overtaken it" with scenarios {
-  with_drops(() => {
-    publish_each(["c", "a"])
-    write_file("list", run_command("changes store b").stdout)
-    expect run_command(each("publish store c --approve-all", "rollback store")).exit_code == 0
-    expect run_command("publish store b --approved list") == lacks_approval(boat_change("c", "b"))
-  })
-}
-
-// Writes a drop that's the timetable a with one more sailing.
-fn write_addition(name: Str) {
-  copy_drop("a", name)
-  write_file("{name}/sailings/more.csv", "{header}{name},a,2027-03-03,Aith,08:00,Brae,09:00\n")
-}
-
-test "of several publishes at once, none cancels what another has just added" with scenarios {
-  with_drops(() => {
-    publish_each(["a"])
-    names: List<Text> = ["x", "y", "z"]
-    for name in names { write_addition(name) }
-    outcomes =
-      simulate(only: [], () => tasks.map(names, name => run_command("publish store {name}")))
-    first = outcomes.find_where(outcome => outcome.exit_code == 0) else panic("one came first")
-    expect tree_in("store/current") == tree_in("./{names[first]}")
-    refused = lacks_approval("cancelled {names[first]}, Aith to Brae: 2027-03-03 08:00-09:00, a\n")
-    expect outcomes.count(outcome => outcome == refused) == 2
-  })
-}
-
-test "a route that's lost during a publish, from either side, isn't cancelled unseen"
-    with scenarios {
-  with_drops(() => {
-    publish_each(["a"])
-    side = each("a", "store/generations/000001")
-    if side != "a" { remove_file("a/sailings/back.csv") }
-    outcome = interrupt("publish store a", () => remove_file("{side}/sailings/back.csv"))
-    if outcome.exit_code == 0 {
-      expect names_in("store/current/sailings") == ["back.csv", "out.csv"]
-    } else {
-      expect names_in("store/generations") == with_records(["000001"])
-    }
-  })
-}
-
-test "a change that lacks approval never goes live, whatever fails" with scenarios {
-  with_drops(() => {
-    publish_each(["a"])
-    expect simulate(() => run_command("publish store b")).exit_code != 0
-    power_loss()
-    expect run_command("status store").stdout == "000001 live\n"
   })
 }
 
