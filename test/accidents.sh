@@ -3,25 +3,11 @@
 set -eu
 . "$(dirname "$0")/helpers.sh"
 
-write() {
-  file=$1
-  shift
-  printf '%s\n' "$@" > "$file"
-}
-
-expect_output() { printf '%s\n' "$@" | diff - out; }
-
-header=sailing,boat,date,from,departs,to,arrives
-b1='B1,Storm Petrel,2027-03-01,Oban,21:30,Castlebay,02:15+1'
-m1=M1,Kittiwake,2027-03-01,Oban,07:30,Craignure,08:20
-m4=M4,Kittiwake,2027-03-01,Craignure,17:00,Oban,17:50
-
-mkdir -p d/sailings s/generations
-write d/fleet.csv boat,starts_at Kittiwake,Oban 'Storm Petrel,Oban'
-write d/sailings/mull.csv "$header" "$m1" "$m4"
-cp -R d backup
-cp -R d s/generations/20270106
-write d/sailings/barra.csv "$header" "$b1"
+write_timetable d
+write_timetable backup
+rm backup/sailings/barra.csv
+mkdir -p s/generations
+cp -R backup s/generations/20270106
 
 expect_exit 0 "$PROGRAM" publish s d
 expect_output 'published 000001: 3 sailings, 2 boats'
@@ -32,7 +18,7 @@ expect_exit 1 "$PROGRAM" rollback s
 expect_text err 'sailings/barra.csv is missing'
 diff /dev/null out
 expect_exit 0 "$PROGRAM" cleanup s
-diff /dev/null out
+expect_output
 expect_exit 0 "$PROGRAM" status s
 expect_output '000001 spare' '000002-after-000001 live'
 diff -r backup s/generations/20270106

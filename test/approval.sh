@@ -31,7 +31,7 @@ Shuttle,Puffin,2027-03-02,Fionnphort,10:00,Iona,10:10
 Shuttle,Puffin,2027-03-02,Iona,10:30,Fionnphort,10:40
 END
 expect_exit 0 "$PROGRAM" publish s d
-echo 'published 000001: 11 sailings, 3 boats' | diff - out
+expect_output 'published 000001: 11 sailings, 3 boats'
 
 cp d/fleet.csv e
 cat > e/sailings/oban.csv <<'END'
@@ -51,37 +51,35 @@ Shuttle,Puffin,2027-03-02,Fionnphort,10:05,Iona,10:15
 Shuttle,Puffin,2027-03-02,Iona,10:35,Fionnphort,10:45
 END
 expect_exit 0 "$PROGRAM" changes s e
-diff - out <<'END'
-changed M4, Craignure to Oban: 2027-03-01 17:00-17:50, Kittiwake; now 17:30-18:20, Kittiwake
-cancelled B1, Oban to Castlebay: 2027-03-01 21:30-02:15+1, Storm Petrel
-cancelled Shuttle, Fionnphort to Iona: 2027-03-02 09:00-09:10, Puffin
-added Shuttle, Fionnphort to Iona: 2027-03-02 09:05-09:15, Puffin
-cancelled B2, Castlebay to Oban: 2027-03-02 09:05-13:50, Storm Petrel
-cancelled Shuttle, Fionnphort to Iona: 2027-03-02 10:00-10:10, Puffin
-added Shuttle, Fionnphort to Iona: 2027-03-02 10:05-10:15, Puffin
-changed Shuttle, Iona to Fionnphort: 2027-03-02 10:30-10:40, Puffin; now 10:35-10:45, Puffin
-changed C1, Oban to Oban: 2027-03-02 19:00-21:00, Kittiwake; now 19:00-21:00, Storm Petrel
-added M5, Oban to Craignure: 2027-03-02 23:30-00:20+1, Kittiwake
-4 cancelled, 3 changed, 3 added, 4 unchanged
-END
+expect_output \
+  'changed M4, Craignure to Oban: 2027-03-01 17:00-17:50, Kittiwake; now 17:30-18:20, Kittiwake' \
+  'cancelled B1, Oban to Castlebay: 2027-03-01 21:30-02:15+1, Storm Petrel' \
+  'cancelled Shuttle, Fionnphort to Iona: 2027-03-02 09:00-09:10, Puffin' \
+  'added Shuttle, Fionnphort to Iona: 2027-03-02 09:05-09:15, Puffin' \
+  'cancelled B2, Castlebay to Oban: 2027-03-02 09:05-13:50, Storm Petrel' \
+  'cancelled Shuttle, Fionnphort to Iona: 2027-03-02 10:00-10:10, Puffin' \
+  'added Shuttle, Fionnphort to Iona: 2027-03-02 10:05-10:15, Puffin' \
+  'changed Shuttle, Iona to Fionnphort: 2027-03-02 10:30-10:40, Puffin; now 10:35-10:45, Puffin' \
+  'changed C1, Oban to Oban: 2027-03-02 19:00-21:00, Kittiwake; now 19:00-21:00, Storm Petrel' \
+  'added M5, Oban to Craignure: 2027-03-02 23:30-00:20+1, Kittiwake' \
+  '4 cancelled, 3 changed, 3 added, 4 unchanged'
 
 expect_exit 1 "$PROGRAM" publish s e
 diff /dev/null out
 expect_text err 'cancelled B1, Oban to Castlebay: 2027-03-01 21:30-02:15+1, Storm Petrel'
 
 expect_exit 0 "$PROGRAM" changes s e --from 2027-03-02
-diff - out <<'END'
-cancelled B1, Oban to Castlebay: 2027-03-01 21:30-02:15+1, Storm Petrel
-cancelled Shuttle, Fionnphort to Iona: 2027-03-02 09:00-09:10, Puffin
-added Shuttle, Fionnphort to Iona: 2027-03-02 09:05-09:15, Puffin
-cancelled B2, Castlebay to Oban: 2027-03-02 09:05-13:50, Storm Petrel
-cancelled Shuttle, Fionnphort to Iona: 2027-03-02 10:00-10:10, Puffin
-added Shuttle, Fionnphort to Iona: 2027-03-02 10:05-10:15, Puffin
-changed Shuttle, Iona to Fionnphort: 2027-03-02 10:30-10:40, Puffin; now 10:35-10:45, Puffin
-changed C1, Oban to Oban: 2027-03-02 19:00-21:00, Kittiwake; now 19:00-21:00, Storm Petrel
-added M5, Oban to Craignure: 2027-03-02 23:30-00:20+1, Kittiwake
-4 cancelled, 2 changed, 3 added, 3 unchanged
-END
+expect_output \
+  'cancelled B1, Oban to Castlebay: 2027-03-01 21:30-02:15+1, Storm Petrel' \
+  'cancelled Shuttle, Fionnphort to Iona: 2027-03-02 09:00-09:10, Puffin' \
+  'added Shuttle, Fionnphort to Iona: 2027-03-02 09:05-09:15, Puffin' \
+  'cancelled B2, Castlebay to Oban: 2027-03-02 09:05-13:50, Storm Petrel' \
+  'cancelled Shuttle, Fionnphort to Iona: 2027-03-02 10:00-10:10, Puffin' \
+  'added Shuttle, Fionnphort to Iona: 2027-03-02 10:05-10:15, Puffin' \
+  'changed Shuttle, Iona to Fionnphort: 2027-03-02 10:30-10:40, Puffin; now 10:35-10:45, Puffin' \
+  'changed C1, Oban to Oban: 2027-03-02 19:00-21:00, Kittiwake; now 19:00-21:00, Storm Petrel' \
+  'added M5, Oban to Craignure: 2027-03-02 23:30-00:20+1, Kittiwake' \
+  '4 cancelled, 2 changed, 3 added, 3 unchanged'
 
 sed 's/$/\r/' > ok.txt <<'END'
 4 cancelled, 2 changed, 3 added, 3 unchanged
@@ -98,17 +96,17 @@ diff /dev/null out
 expect_text err 'changed M4, Craignure to Oban: 2027-03-01 17:00-17:50, Kittiwake; now 17:30-18:20, Kittiwake'
 
 expect_exit 0 "$PROGRAM" publish s e --approved ok.txt --from 2027-03-02
-echo 'published 000002-after-000001: 10 sailings, 3 boats' | diff - out
+expect_output 'published 000002-after-000001: 10 sailings, 3 boats'
 
 cat > e/sailings/extra.csv <<'END'
 sailing,boat,date,from,departs,to,arrives
 M6,Kittiwake,2027-03-03,Craignure,06:00,Oban,06:50
 END
 expect_exit 0 "$PROGRAM" publish s e
-echo 'published 000003-after-000002: 11 sailings, 3 boats' | diff - out
+expect_output 'published 000003-after-000002: 11 sailings, 3 boats'
 
 expect_exit 0 "$PROGRAM" publish s d --approve-all
-echo 'published 000004-after-000003: 11 sailings, 3 boats' | diff - out
+expect_output 'published 000004-after-000003: 11 sailings, 3 boats'
 
 # Options may come first, and the list may be anywhere, even behind a link or in a pipe.
 "$PROGRAM" changes s e > s/list

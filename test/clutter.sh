@@ -3,41 +3,20 @@
 set -eu
 . "$(dirname "$0")/helpers.sh"
 
-write() {
-  file=$1
-  shift
-  mkdir -p "$(dirname "$file")"
-  printf '%s\n' "$@" > "$file"
-}
-
-expect_output() {
-  printf '%s\n' "$@" | diff - out
-  diff /dev/null err
-}
-
-write_fleet() { write "$1" boat,starts_at Kittiwake,Oban 'Storm Petrel,Oban'; }
-write_barra() { write "$1" "$header" 'B1,Storm Petrel,2027-03-01,Oban,21:30,Castlebay,02:15+1'; }
-write_mull() {
-  write "$1" "$header" M1,Kittiwake,2027-03-01,Oban,07:30,Craignure,08:20 \
-    "M4,Kittiwake,2027-03-01,Craignure,$2,Oban,$3"
-}
-
-header=sailing,boat,date,from,departs,to,arrives
+later_m4=M4,Kittiwake,2027-03-01,Craignure,17:30,Oban,18:20
 lock=',scheduler,office,06.01.2027 09:00,;'
 
-write_fleet d/fleet.csv
-write_barra d/sailings/barra.csv
-write_mull d/sailings/mull.csv 17:00 17:50
+write_timetable d
 write 'd/sailings/.~lock.mull.csv#' "$lock"
 write 'd/sailings/~$mull.csv' scheduler
 write d/sailings/.DS_Store Bud1
-write_mull d/sailings/mull.csv~ 17:30 18:20
+write d/sailings/mull.csv~ "$header" "$m1" "$later_m4"
 expect_exit 0 "$PROGRAM" check d
 expect_output 'the timetable is sound: 3 sailings, 2 boats'
 
 write d/.git/config '[core]'
 write d/fleet.csv~ boat
-write_mull d/sailings/winter~/mull.csv 17:00 17:50
+write d/sailings/winter~/mull.csv "$header" "$m1" "$m4"
 write 'd/notices/cost~$.txt' 'Fares are as before.'
 write d/notices/._cost.txt x
 expect_exit 0 "$PROGRAM" publish s d
@@ -47,10 +26,9 @@ expect_output . ./fleet.csv ./notices './notices/cost~$.txt' ./sailings ./sailin
   ./sailings/mull.csv
 
 march=.drafts/march
-write_fleet $march/fleet.csv
-write_barra $march/sailings/barra.csv
-write_mull $march/sailings/mull.csv 17:30 18:20
-write_mull $march/sailings/mull.csv~ 17:00 17:50
+write_timetable $march
+mv $march/sailings/mull.csv $march/sailings/mull.csv~
+write $march/sailings/mull.csv "$header" "$m1" "$later_m4"
 write "$march/sailings/.~lock.mull.csv#" "$lock"
 expect_exit 0 "$PROGRAM" changes s $march
 expect_output \
@@ -66,11 +44,11 @@ expect_text err sailings/~mull.csv
 diff /dev/null out
 rm d/sailings/~mull.csv
 
-mkdir fresh
+write_timetable fresh
 cd fresh
-write_fleet fleet.csv
-write_mull sailings/mull.csv~ 17:00 17:50
-write_barra sailings/.old/barra.csv
+mv sailings/mull.csv sailings/mull.csv~
+mkdir sailings/.old
+mv sailings/barra.csv sailings/.old
 expect_exit 1 "$PROGRAM" check .
 expect_text err 'no sailings'
 diff /dev/null out

@@ -15,6 +15,12 @@ expect_exit() {
   [ "$code" = "$expected_code" ] || fail "$*: exit code $code, not $expected_code: $(cat err)"
 }
 
+# Checks that the last command printed just these lines, and no errors.
+expect_output() {
+  for line; do printf '%s\n' "$line"; done | diff - out
+  diff /dev/null err
+}
+
 expect_text() {
   grep -qF -- "$2" "$1" || fail "expected '$2' in $1, but got: $(cat "$1")"
 }
@@ -30,3 +36,23 @@ eventually() {
 }
 
 is_free() { flock --nonblock "$1" true; }
+
+# Writes these lines to a file, and makes its folder if need be.
+write() {
+  file=$1
+  shift
+  mkdir -p "$(dirname "$file")"
+  printf '%s\n' "$@" > "$file"
+}
+
+header=sailing,boat,date,from,departs,to,arrives
+b1='B1,Storm Petrel,2027-03-01,Oban,21:30,Castlebay,02:15+1'
+m1=M1,Kittiwake,2027-03-01,Oban,07:30,Craignure,08:20
+m4=M4,Kittiwake,2027-03-01,Craignure,17:00,Oban,17:50
+
+# Writes a sound timetable of those three sailings in this folder.
+write_timetable() {
+  write "$1/fleet.csv" boat,starts_at Kittiwake,Oban 'Storm Petrel,Oban'
+  write "$1/sailings/barra.csv" "$header" "$b1"
+  write "$1/sailings/mull.csv" "$header" "$m1" "$m4"
+}

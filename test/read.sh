@@ -13,9 +13,9 @@ live="$(pwd -P)/my store/generations/000001"
 
 # The command gets the real path, and its own options, input, descriptors and exit code.
 expect_exit 0 "$PROGRAM" read store printf '%s\n' '{timetable}' --help '-f={timetable}/fleet.csv'
-printf '%s\n' "$live" --help "-f=$live/fleet.csv" | diff - out
+expect_output "$live" --help "-f=$live/fleet.csv"
 echo ahoy | expect_exit 7 "$PROGRAM" read store sh -c 'cat - "$0"; echo "$FERRY_TIMETABLE"; exit 7' <(echo there)
-printf '%s\n' ahoy there "$live" | diff - out
+expect_output ahoy there "$live"
 expect_exit 143 "$PROGRAM" read store sh -c 'kill $$'
 expect_exit 0 "$PROGRAM" read store -- true
 expect_exit 125 "$PROGRAM" read store
