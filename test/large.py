@@ -2,15 +2,9 @@
 """Takes a year of a very large fleet, 365,000 sailings in 1,000 files, through each command."""
 import datetime, os, subprocess
 
-FERRY = os.environ["PROGRAM"]
+from helpers import ferry
+
 BOATS = 100
-
-
-def ferry(exit_code, *arguments):
-    outcome = subprocess.run([FERRY, *arguments], capture_output=True, text=True, timeout=120)
-    assert outcome.returncode == exit_code, outcome.stderr[:1000]
-    return outcome
-
 
 os.makedirs("drop/sailings")
 with open("drop/fleet.csv", "w") as file:

@@ -1,15 +1,10 @@
 #!/usr/bin/env python3
 """Compares and approves timetables of 365,000 sailings that all differ."""
-import datetime, os, subprocess
+import datetime, os
 
-FERRY = os.environ["PROGRAM"]
+from helpers import ferry
+
 COUNT = 365000
-
-
-def ferry(exit_code, *arguments):
-    outcome = subprocess.run([FERRY, *arguments], capture_output=True, text=True, timeout=60)
-    assert outcome.returncode == exit_code, outcome.stderr[:1000]
-    return outcome
 
 
 def write_drop(folder, boats, name_of, arrives):

@@ -3,7 +3,8 @@
 import os, random, subprocess, threading, time
 from concurrent.futures import ThreadPoolExecutor
 
-FERRY = os.environ["PROGRAM"]
+from helpers import FERRY, ferry
+
 FILES = 12
 # Prints the boat that each file names, before and after a pause.
 READER = 'for _ in 1 2; do tail -qn1 "$FERRY_TIMETABLE"/sailings/* | cut -d, -f2; sleep 0.05; done'
@@ -19,14 +20,10 @@ def write_drop(boat):
             file.write(f"N,{boat},2027-03-{day:02},Aith,23:30,Aith,00:40+1\n")
 
 
-def ferry(*arguments):
-    return subprocess.run([FERRY, *arguments], capture_output=True, text=True, timeout=60)
-
-
 def read():
-    outcome = ferry("read", "store", "sh", "-c", READER)
+    outcome = ferry(0, "read", "store", "sh", "-c", READER)
     seen = outcome.stdout.split()
-    assert outcome.returncode == 0 and not outcome.stderr, outcome
+    assert not outcome.stderr, outcome
     assert len(seen) == 2 * FILES and len(set(seen)) == 1, outcome
     return seen[0]
 
@@ -49,7 +46,7 @@ def repeat(step, pause):
 boats = [f"boat{number}" for number in range(5)]
 for boat in boats:
     write_drop(boat)
-assert ferry("publish", "store", boats[0]).returncode == 0
+ferry(0, "publish", "store", boats[0])
 
 finished = threading.Event()
 with ThreadPoolExecutor(8) as pool:
@@ -65,8 +62,8 @@ with ThreadPoolExecutor(8) as pool:
         job.result()
 
 # Whatever the kills left behind, one publish and one cleanup put it right.
-assert ferry("publish", "store", boats[1], "--approve-all").returncode == 0
-assert ferry("cleanup", "store").returncode == 0
+ferry(0, "publish", "store", boats[1], "--approve-all")
+ferry(0, "cleanup", "store")
 assert read() == boats[1]
 assert sorted(os.listdir("store")) == ["current", "generations"]
 names = sorted(os.listdir("store/generations"))
