@@ -45,6 +45,19 @@ for path in s s/links s/drops/2027 outside/2027 s/inbox/../drops/2027 "$PWD/s"; 
   answers "$path" | diff expected -
 done
 
+# A route is cancelled, with both the folder and its list behind such links.
+write_timetable e
+expect_exit 0 "$PROGRAM" publish u e
+rm e/sailings/barra.csv
+write ok.txt 'cancelled B1, Oban to Castlebay: 2027-03-01 21:30-02:15+1, Storm Petrel' \
+  '1 cancelled, 0 changed, 0 added, 2 unchanged'
+ln -s ../e u/inbox
+ln -s ../ok.txt u/ok
+expect_exit 0 "$PROGRAM" changes u u/inbox
+diff ok.txt out
+expect_exit 0 "$PROGRAM" publish u u/inbox --approved u/ok
+expect_output 'published 000002-after-000001: 2 sailings, 2 boats'
+
 # No link in a store leads a write out of it.
 mkdir elsewhere t
 ln -s ../elsewhere t/generations
