@@ -1,16 +1,15 @@
 # Notes
 
 ## Rules that must always hold
-Each holds within the limits that README.md gives.
 1. A reader sees one whole timetable for as long as it runs, whatever is published, rolled back or cleaned up meanwhile.
 2. If the publisher is killed, or the power fails, the live timetable is the old one or the new one, and never a part of either.
 3. No timetable goes live that has a boat in two places at once, or leaving a port it never reached, before midnight or after it. It's turned away with its offending sailings named, and the live one stays as it was. A sound one is accepted, given the approval that it needs.
 4. A folder with clutter gets the same answer, and publishes the same files, as that folder without it.
-5. No publish cancels or changes a live sailing that counts without approval, even if another publish or a rollback came after the list was made. A publish that's killed before it goes live never changes what needs approval later.
+5. No publish cancels or changes a live sailing that counts without approval, even if another publish or a rollback came after the list was made. A publish that's killed before it goes live never changes what needs approval later, within README.md's limits.
 6. A list that `changes` printed accounts exactly once for every sailing that counts, on either side. It always approves that same folder, against the same live timetable and date.
-7. A rollback goes to the timetable that was live before this one was published, and never to one that was withdrawn or never went live. If that was published with a record, readers get exactly the files that were published, or the rollback is refused.
+7. A rollback goes to the timetable that was live before this one was published, and never to one that was withdrawn or never went live. If that was published with a record, readers get exactly the files that were published, or the rollback is refused, within README.md's limits.
 8. Cleanup never removes the live timetable, a spare, or one that somebody holds, nor changes whether one that it keeps counts as damaged. It removes the old ones that nobody holds, and names the processes that keep the rest.
-9. A folder whose name is only a number, and that `ferry` didn't make, is never listed, removed or made live. Cleanup never changes which folders count as the scheduler's.
+9. A folder whose name is only a number, and that `ferry` didn't make, is never listed, removed or made live, within README.md's limits. Cleanup never changes which folders count as the scheduler's.
 10. A store that was written before there were records, or that's copied whole or moved, publishes, reads, rolls back and cleans up.
 11. A publish or a rollback never reports failure just because its output met a full disk.
 
